@@ -1,0 +1,21 @@
+// Tests of the whole server, which find each route by themselves.
+import server/access_test { Customer }
+import server/request_search
+import server/scenarios
+import ./scenes { log_in, sign_up, with_server }
+
+fn set_up_customer(name: Str) -> Customer {
+  Customer { people: [sign_up(name)], staff: [log_in("head")], staff_only: ["POST /editions"] }
+}
+
+// The whole library is shared, so what this tests is the roles.
+test "each route refuses those who may not use it" with scenarios {
+  set_time_limit(5m)
+  access_test.run(with_server, set_up_customer, [:shared("/*")])
+}
+
+// This sends thousands of generated requests, and fails if one breaks a rule in state.stet, causes
+// a panic or gets a 500.
+test "no sequence of requests breaks a rule" (seed: request_search.Seed) with scenarios {
+  request_search.run(with_server, seed, set_up_customer)
+}

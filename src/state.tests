@@ -1,0 +1,19 @@
+// These tests break each rule in `State.rules` on purpose. The routes never do, so nothing else
+// would notice if a rule were weakened or removed.
+
+const derge = Edition { title: "Heart Sutra", blocks: "Derge" }
+
+// Returns whether the rules let this member make this edit to a small library.
+fn is_allowed(member: Str, role: Role, make_edit: fn(edit State)) -> Bool {
+  var before = State {}
+  before.editions.put("derge", derge)
+  var after = copy before, tx = saved_state.fake_tx(member, Moment.epoch(), role.rank)
+  make_edit(edit after)
+  saved_state.run_rules(before, after, edit tx)
+  tx.broken_rule is none
+}
+
+test "only a librarian changes the catalog" {
+  role = each(Role.all)
+  expect is_allowed("ann", role, state => state.editions.put("new", derge)) == (role == :librarian)
+}
