@@ -1,16 +1,20 @@
-// Signing up and logging in. A new account can do no more than a reader who has none.
+// Accounts. A new one can do no more than a reader who has none, until a librarian gives it a role.
+import error
+import json { Json }
 import server/http { Anyone, NoLimit, Request, Response, SignedIn }
 import server/members
 import server/verbs { Verbs }
+import ./access { Librarian, Role }
 import ./state { database }
 
 pub fn add_routes(edit router: http.Router<Text>) {
-  router.write("POST /logout", log_out)
+  router.write("POST /logout", end_session)
+  router.write("PUT /roles", set_role)
 
   // These hash a password, so they get a longer time limit.
   router.with(members.slow, group => {
     group.write("POST /join", join)
-    group.write("POST /login", log_in)
+    group.write("POST /login", start_session)
   })
 }
 
@@ -19,10 +23,22 @@ fn join(_: Anyone<NoLimit>, request: Request) -> Response {
   members.sign_up_by_name(request, database)
 }
 
-fn log_in(_: Anyone<NoLimit>, request: Request) -> Response {
+fn start_session(_: Anyone<NoLimit>, request: Request) -> Response {
   members.log_in_by_name(request, database)
 }
 
-fn log_out(caller: SignedIn<Text>, request: Request) -> Response {
+fn end_session(caller: SignedIn<Text>, request: Request) -> Response {
   members.log_out(request, caller, database)
+}
+
+data Appointment is Json { name: Text, role: Role }
+
+// The library refuses this unless the caller outranks the member.
+fn set_role(caller: Librarian, request: Request, appointment: Appointment) -> Response {
+  permission = members.as_staff(caller)
+  database.write(request, caller, (_, tx) => {
+    member = error.found(tx.members.by_name(appointment.name))
+    members.set_role(edit tx, member.id, appointment.role.rank, permission, database)
+    http.empty(204)
+  })
 }

@@ -2,10 +2,16 @@
 import server/access_test { Customer }
 import server/request_search
 import server/scenarios
-import ./scenes { log_in, sign_up, with_server }
+import ./scenes { log_in, new_member, sign_up, with_server }
 
 fn set_up_customer(name: Str) -> Customer {
-  Customer { people: [sign_up(name)], staff: [log_in("head")], staff_only: ["POST /editions"] }
+  head = log_in("head")
+  (volunteer, reader) = (new_member(head, name, "volunteer"), sign_up("{name}-reader"))
+  Customer {
+    people: [volunteer, reader],
+    staff: [head],
+    staff_only: ["PUT /roles", "POST /editions"],
+  }
 }
 
 // The whole library is shared, so what this tests is the roles.

@@ -1,5 +1,6 @@
 // Steps for the tests that run the real server on a simulated network, disk and clock.
-import server/scenarios { TestClient, anonymous, as_user }
+import json
+import server/scenarios { Reply, TestClient, anonymous, as_user }
 import ./main
 
 pub fn with_server(scene: fn()) {
@@ -14,3 +15,14 @@ fn enter(route: Str, name: Str) -> TestClient {
 pub fn sign_up(name: Str) -> TestClient { enter("/join", name) }
 
 pub fn log_in(name: Str) -> TestClient { enter("/login", name) }
+
+pub fn appoint(by: TestClient, name: Str, role: Str) -> Reply {
+  by.put("/roles", json.object().put("name", name).put("role", role).finish())
+}
+
+// Signs someone up, and has the head librarian give them a role.
+pub fn new_member(head: TestClient, name: Str, role: Str) -> TestClient {
+  member = sign_up(name)
+  expect appoint(head, name, role).status() == 204
+  member
+}

@@ -1,0 +1,18 @@
+import server/scenarios
+import ./scenes { appoint, log_in, new_member, sign_up, with_server }
+
+test "a librarian appoints and dismisses only those whom they outrank" with scenarios {
+  with_server(() => {
+    head = log_in("head")
+    (ann, bo) = (new_member(head, "ann", "librarian"), sign_up("bo"))
+    expect appoint(bo, "bo", "volunteer").status() == 403
+    expect appoint(ann, "bo", "volunteer").status() == 204
+    expect appoint(bo, "bo", "librarian").status() == 403
+    expect appoint(ann, "head", "reader").status() == 403
+    expect appoint(ann, "nobody", "volunteer").status() == 404
+    expect appoint(ann, "bo", "abbot").status() == 400
+
+    expect appoint(head, "ann", "reader").status() == 204
+    expect appoint(ann, "bo", "reader").status() == 403
+  })
+}
