@@ -1,0 +1,65 @@
+// How a leaf and its sides are named.
+
+pub const max_number = 2000
+
+pub type Number = Int where 1 <= it <= max_number
+pub type NumberOrZero = Int where 0 <= it <= max_number
+pub type Ordinal = Int where 1 <= it <= 999
+
+// "12" is an ordinary leaf, "12-13" is one leaf that bears both numbers, and "12.1" is the first
+// leaf inserted after 12. Letters aren't used, since scholars write 12a and 12b for a leaf's sides.
+pub type Leaf = plain(Number) | joined(Span) | inserted(NumberOrZero, Ordinal)
+
+pub data Span { first: Number, last: Number } where first < last
+
+pub type Side = front | back
+
+// One side of one leaf.
+pub data Place { leaf: Leaf, side: Side }
+
+pub Leaf is Shown {
+  fn text(self) -> Text {
+    match self {
+      :plain(number) => "{number}"
+      :joined(span) => "{span.first}-{span.last}"
+      :inserted(after, ordinal) => "{after}.{ordinal}"
+    }
+  }
+}
+
+pub Leaf is FromText {
+  misfit = "must be a leaf such as 12, 12-13 or 12.1, with no number over 2000"
+
+  fn read(text: Str) -> Leaf? {
+    if text.cut('-') is (left, some(right)) {
+      (first, last) = (try Number.of(try digits(left)), try Number.of(try digits(right)))
+      return if first < last { :joined(Span { first, last }) } else { none }
+    }
+
+    if text.cut('.') is (left, some(right)) {
+      return :inserted(try NumberOrZero.of(try digits(left)), try Ordinal.of(try digits(right)))
+    }
+
+    :plain(try Number.of(try digits(text)))
+  }
+}
+
+fn digits(text: Str) -> Int? { Int.of(try text.to_u64()) }
+
+// Whether this is the leaf of that number. An inserted leaf has no number of its own.
+pub fn Leaf.bears(self, number: Int) -> Bool {
+  match self {
+    :plain(own) => own == number
+    :joined(span) => span.first <= number <= span.last
+    :inserted(_, _) => false
+  }
+}
+
+// Leaves are read in the order of these.
+pub fn Leaf.position(self) -> Int {
+  match self {
+    :plain(number) => number * 1000
+    :joined(span) => span.first * 1000
+    :inserted(after, ordinal) => after * 1000 + ordinal
+  }
+}
