@@ -1,24 +1,93 @@
 // The routes for the catalog of editions.
+import error
 import json { Json }
-import server/http { Created, Reply, Request, Response }
+import server/http { Anyone, Created, Reply, Request, Response }
 import server/verbs { Verbs }
 import ./access { Librarian }
+import ./leaf { Leaf }
+import ./numbering { Numbering, Problem }
 import ./state { database, Edition, Name }
 
-pub fn add_routes(edit router: http.Router<Text>) { router.write("POST /editions", create) }
+pub fn add_routes(edit router: http.Router<Text>) {
+  router.read("GET /editions", list)
+  router.read("GET /editions/:id", show)
+  router.write("POST /editions", create)
+  router.write("PATCH /editions/:id", correct)
+}
 
-data EditionFields is Json { title: Name, blocks: Name }
-data EditionView is Json { id: Text, title: Text, blocks: Text }
+// What a librarian may set.
+data EditionFields is Json { title: Name, blocks: Name, numbering: Numbering }
 
-fn view(id: Str, edition: Edition) -> EditionView {
-  EditionView { id, title: edition.title, blocks: edition.blocks }
+data EditionSummary { id: Text, title: Text, blocks: Text }
+data EditionPage is Json { editions: List<EditionSummary>, next: Text? }
+
+data EditionView is Json {
+  id: Text,
+  title: Text,
+  blocks: Text,
+  numbering: Numbering,
+  leaves: List<Leaf>,
+}
+
+data PageQuery is http.Query { from: Text = "" }
+
+const page_size = 200
+
+fn list(_: Anyone, request: Request, query: PageQuery) -> EditionPage {
+  database.read(request, state => {
+    page = state.editions.all().page(query.from, page_size, (id, edition) => {
+      EditionSummary { id, title: edition.title, blocks: edition.blocks }
+    })
+
+    EditionPage { editions: page.items, next: page.next }
+  })
+}
+
+fn show(_: Anyone, request: Request, id: Str) -> EditionView {
+  database.read(request, state => view(id, error.found(state.editions.get(id))))
 }
 
 fn create(caller: Librarian, request: Request, fields: EditionFields) -> Response {
+  edition = checked(fields)
   database.write(request, caller, (state, tx) => {
     id = tx.new_id()
-    edition = Edition { title: fields.title, blocks: fields.blocks }
     state.editions.insert(id, edition)
     Created(view(id, edition)).respond()
   })
+}
+
+fn correct(
+  caller: Librarian,
+  request: Request,
+  id: Str,
+  patch: http.Patch<EditionFields>,
+) -> Response {
+  database.write(request, caller, (state, _) => {
+    Edition { title, blocks, numbering } = error.found(state.editions.get(id))
+    edition = checked(patch.applied_to(EditionFields { title, blocks, numbering }))
+    state.editions.put(id, edition)
+    http.json_of(200, view(id, edition))
+  })
+}
+
+fn view(id: Str, edition: Edition) -> EditionView {
+  Edition { title, blocks, numbering } = edition
+  EditionView { id, title, blocks, numbering, leaves: numbering.leaves() }
+}
+
+fn checked(fields: EditionFields) -> Edition {
+  if fields.numbering.problem() is some(problem) { fail refusal(problem) }
+  Edition { title: fields.title, blocks: fields.blocks, numbering: fields.numbering }
+}
+
+fn refusal(problem: Problem) -> error.Error {
+  reason: error.Sentence = match problem {
+    :backward => "first_leaf is after last_leaf"
+    :out_of_range(number) => "{number} isn't between first_leaf and last_leaf"
+    :used_twice(number) => "{number} is recorded twice"
+    :misplaced(after) => "no leaf can be inserted after {after}"
+    :repeated(after) => "a leaf that's inserted after {after} is recorded twice"
+  }
+
+  error.bad_request(reason, code: "bad_numbering")
 }

@@ -1,7 +1,7 @@
 import server/scenarios { anonymous }
 import ./scenes { log_in, sign_up, with_server }
 
-const heart_sutra = `{"title":"ཤེས་རབ་སྙིང་པོ","blocks":"Derge"}`
+const heart_sutra = `{"title":"ཤེས་རབ་སྙིང་པོ","blocks":"Derge","numbering":{"last_leaf":5}}`
 
 test "only a librarian adds an edition" with scenarios {
   with_server(() => {
@@ -9,5 +9,31 @@ test "only a librarian adds an edition" with scenarios {
     expect sign_up("ann").post("/editions", heart_sutra).status() == 403
     added = log_in("head").post("/editions", heart_sutra)
     expect added.status() == 201 and added.text_at("title") == "ཤེས་རབ་སྙིང་པོ"
+  })
+}
+
+test "a librarian records irregular numbering, and anyone sees the leaves in order" with scenarios {
+  with_server(() => {
+    head = log_in("head")
+    path = "/editions/{head.post("/editions", heart_sutra).text_at("id")}"
+    irregular = `{"numbering":{"irregular_leaves":["4-5","1.1"],"skipped_numbers":[3]}}`
+    expect head.patch(path, irregular).status() == 200
+    expect anonymous().get(path).json_at("leaves") == `["1","1.1","2","4-5"]`
+    expect anonymous().get("/editions").text_at("editions.0.blocks") == "Derge"
+    expect anonymous().get("/editions/unknown").status() == 404
+  })
+}
+
+test "a numbering that contradicts itself is refused, and changes nothing" with scenarios {
+  with_server(() => {
+    head = log_in("head")
+    path = "/editions/{head.post("/editions", heart_sutra).text_at("id")}"
+    refused = head.patch(path, `{"numbering":{"irregular_leaves":["2-3","3-4"]}}`)
+    expect refused.status() == 400 and refused.text_at("message") == "3 is recorded twice"
+    expect head.patch(path, `{"numbering":{"irregular_leaves":["2a"]}}`).status() == 400
+    expect head.get(path).int_at("leaves.size") == 5
+
+    backward = `{"title":"a","blocks":"b","numbering":{"first_leaf":2,"last_leaf":1}}`
+    expect head.post("/editions", backward).text_at("error") == "bad_numbering"
   })
 }

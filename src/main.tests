@@ -10,14 +10,14 @@ fn set_up_customer(name: Str) -> Customer {
   Customer {
     people: [volunteer, reader],
     staff: [head],
-    staff_only: ["PUT /roles", "POST /editions"],
+    staff_only: ["PUT /roles", "POST PATCH /editions/*"],
   }
 }
 
-// The whole library is shared, so what this tests is the roles.
+// Anyone may read the whole library, so what this tests is the roles.
 test "each route refuses those who may not use it" with scenarios {
   set_time_limit(5m)
-  access_test.run(with_server, set_up_customer, [:shared("/*")])
+  access_test.run(with_server, set_up_customer, [:shared("/*"), :shared_reply("GET /*")])
 }
 
 // This sends thousands of generated requests, and fails if one breaks a rule in state.stet, causes

@@ -1,5 +1,6 @@
 // Which leaves an edition has, and their order. The numbers are carved in the blocks, so they're
 // the same in every copy.
+import json { Json }
 import ./leaf { Leaf, Number, Place, max_number }
 
 pub type IrregularLeaves = List<Leaf> where it.size <= 500
@@ -13,7 +14,10 @@ pub data Numbering {
   skipped_numbers: SkippedNumbers = [],
 }
 
-pub type Problem = backward | out_of_range(Int) | used_twice(Int) | misplaced(Leaf) | repeated(Leaf)
+pub Numbering is Json
+
+// Each has the number that it's about, or that the inserted leaf follows.
+pub type Problem = backward | out_of_range(Int) | used_twice(Int) | misplaced(Int) | repeated(Int)
 
 // Returns what's wrong with a numbering that contradicts itself.
 pub fn Numbering.problem(self) -> Problem? {
@@ -25,8 +29,9 @@ pub fn Numbering.problem(self) -> Problem? {
   }
 
   for leaf in @irregular_leaves {
-    if @irregular_leaves.count(other => other == leaf) > 1 { return :repeated(leaf) }
-    if leaf is :inserted(after, _) and not @has_room_after(after) { return :misplaced(leaf) }
+    :inserted(after, _) = leaf else continue
+    if @irregular_leaves.count(other => other == leaf) > 1 { return :repeated(after) }
+    if not @has_room_after(after) { return :misplaced(after) }
   }
 
   none

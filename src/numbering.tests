@@ -37,8 +37,8 @@ test "a numbering that contradicts itself has a problem" {
   expect numbered(2, 5, "", [1]).problem() == :out_of_range(1)
   expect numbered(1, 5, "2-3 3-4").problem() == :used_twice(3)
   expect numbered(1, 5, "2-3", [2]).problem() == :used_twice(2)
-  expect numbered(1, 5, "2.1 2.1").problem() == :repeated(:inserted(2, 1))
-  expect numbered(1, 5, "2-3 2.1").problem() == :misplaced(:inserted(2, 1))
-  expect numbered(1, 5, "6.1").problem() == :misplaced(:inserted(6, 1))
-  expect numbered(3, 5, "1.1").problem() == :misplaced(:inserted(1, 1))
+  expect numbered(1, 5, "2.1 2.1").problem() == :repeated(2)
+  expect numbered(1, 5, "2-3 2.1").problem() == :misplaced(2)
+  expect numbered(1, 5, "6.1").problem() == :misplaced(6)
+  expect numbered(3, 5, "1.1").problem() == :misplaced(1)
 }

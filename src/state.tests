@@ -1,7 +1,11 @@
 // These tests break each rule in `State.rules` on purpose. The routes never do, so nothing else
 // would notice if a rule were weakened or removed.
 
-const derge = Edition { title: "Heart Sutra", blocks: "Derge" }
+const derge = Edition {
+  title: "Heart Sutra",
+  blocks: "Derge",
+  numbering: Numbering { last_leaf: 3 },
+}
 
 // Returns whether the rules let this member make this edit to a small library.
 fn is_allowed(member: Str, role: Role, make_edit: fn(edit State)) -> Bool {
@@ -16,4 +20,9 @@ fn is_allowed(member: Str, role: Role, make_edit: fn(edit State)) -> Bool {
 test "only a librarian changes the catalog" {
   role = each(Role.all)
   expect is_allowed("ann", role, state => state.editions.put("new", derge)) == (role == :librarian)
+}
+
+test "no numbering contradicts itself" {
+  backward = Edition { ..derge, numbering: Numbering { first_leaf: 2, last_leaf: 1 } }
+  expect not is_allowed("ann", :librarian, state => state.editions.put("derge", backward))
 }

@@ -36,7 +36,10 @@ fn main() {
   server = start()
   token = api.post_json<LoggedIn>("/login", json.encode(librarian)).token
   api.auth = web.bearer_from_secret(copy token, url)
-  _ = api.post_json<Added>("/editions", `{"title":"Heart Sutra","blocks":"Derge"}`)
+  _ = api.post_json<Added>(
+    "/editions",
+    `{"title":"Heart Sutra","blocks":"Derge","numbering":{"last_leaf":5}}`,
+  )
 
   // On Windows, :term is a kill.
   stopped = exec.stop(server, :term, 10s)
