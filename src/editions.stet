@@ -13,6 +13,7 @@ pub fn add_routes(edit router: http.Router<Text>) {
   router.read("GET /editions/:id", show)
   router.write("POST /editions", create)
   router.write("PATCH /editions/:id", correct)
+  router.write("DELETE /editions/:id", delete)
 }
 
 // What a librarian may set.
@@ -67,6 +68,18 @@ fn correct(
     edition = checked(patch.applied_to(EditionFields { title, blocks, numbering }))
     state.editions.put(id, edition)
     http.json_of(200, view(id, edition))
+  })
+}
+
+fn delete(caller: Librarian, request: Request, id: Str) -> Response {
+  database.write(request, caller, (state, _) => {
+    _ = error.found(state.editions.get(id))
+    if state.copy_count(id) > 0 {
+      fail error.conflict("this edition has copies", code: "in_use")
+    }
+
+    state.editions.remove(id)
+    http.empty(204)
   })
 }
 

@@ -10,12 +10,14 @@ import server/members
 import server/saved_state
 import ./access { Role, head_librarian_rank }
 import ./accounts
+import ./copies
 import ./editions
 import ./state { database }
 
 fn add_routes(edit router: http.Router<Text>) {
   accounts.add_routes(edit router)
   editions.add_routes(edit router)
+  copies.add_routes(edit router)
   router.health("/healthz", () => true)
 }
 

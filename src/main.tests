@@ -2,15 +2,21 @@
 import server/access_test { Customer }
 import server/request_search
 import server/scenarios
-import ./scenes { log_in, new_member, sign_up, with_server }
+import ./scenes { add_copy, add_edition, log_in, new_member, sign_up, with_server }
 
 fn set_up_customer(name: Str) -> Customer {
   head = log_in("head")
   (volunteer, reader) = (new_member(head, name, "volunteer"), sign_up("{name}-reader"))
+  _ = add_copy(head, add_edition(head, name, 2), name)
   Customer {
     people: [volunteer, reader],
     staff: [head],
-    staff_only: ["PUT /roles", "POST PATCH /editions/*"],
+    staff_only: [
+      "PUT /roles",
+      "POST PATCH DELETE /editions/*",
+      "POST /copies",
+      "PATCH DELETE /copies/:id",
+    ],
   }
 }
 

@@ -26,3 +26,19 @@ pub fn new_member(head: TestClient, name: Str, role: Str) -> TestClient {
   expect appoint(head, name, role).status() == 204
   member
 }
+
+// Adds an edition with regular numbering, and returns its id.
+pub fn add_edition(librarian: TestClient, blocks: Str, leaves: Int) -> Text {
+  numbering = json.object().put("last_leaf", leaves)
+  fields =
+    json.object().put("title", "Heart Sutra").put("blocks", blocks).object("numbering", numbering)
+  librarian.post("/editions", fields.finish()).text_at("id")
+}
+
+pub fn post_copy(librarian: TestClient, edition: Str, name: Str) -> Reply {
+  librarian.post("/copies", json.object().put("edition_id", edition).put("name", name).finish())
+}
+
+pub fn add_copy(librarian: TestClient, edition: Str, name: Str) -> Text {
+  post_copy(librarian, edition, name).text_at("id")
+}

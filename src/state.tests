@@ -7,10 +7,13 @@ const derge = Edition {
   numbering: Numbering { last_leaf: 3 },
 }
 
+const temple = Printing { edition_id: "derge", name: "Temple" }
+
 // Returns whether the rules let this member make this edit to a small library.
 fn is_allowed(member: Str, role: Role, make_edit: fn(edit State)) -> Bool {
   var before = State {}
   before.editions.put("derge", derge)
+  before.copies.put("temple", temple)
   var after = copy before, tx = saved_state.fake_tx(member, Moment.epoch(), role.rank)
   make_edit(edit after)
   saved_state.run_rules(before, after, edit tx)
@@ -20,9 +23,16 @@ fn is_allowed(member: Str, role: Role, make_edit: fn(edit State)) -> Bool {
 test "only a librarian changes the catalog" {
   role = each(Role.all)
   expect is_allowed("ann", role, state => state.editions.put("new", derge)) == (role == :librarian)
+  expect is_allowed("ann", role, state => state.copies.put("new", temple)) == (role == :librarian)
 }
 
 test "no numbering contradicts itself" {
   backward = Edition { ..derge, numbering: Numbering { first_leaf: 2, last_leaf: 1 } }
   expect not is_allowed("ann", :librarian, state => state.editions.put("derge", backward))
+}
+
+test "every copy has an edition" {
+  stray = Printing { ..temple, edition_id: "unknown" }
+  expect not is_allowed("ann", :librarian, state => state.copies.put("temple", stray))
+  expect not is_allowed("ann", :librarian, state => state.editions.remove("derge"))
 }
