@@ -62,6 +62,10 @@ fn correct(
 fn delete(caller: Librarian, request: Request, id: Str) -> Response {
   database.write(request, caller, (state, _) => {
     _ = error.found(state.copies.get(id))
+    if state.scans.count_under(id) > 0 {
+      fail error.conflict("this copy has scans", code: "in_use")
+    }
+
     state.copies.remove(id)
     http.empty(204)
   })

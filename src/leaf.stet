@@ -1,4 +1,4 @@
-// How a leaf and its sides are named.
+// The labels on a scan: its leaf, its side and its legibility.
 
 pub const max_number = 2000
 
@@ -13,6 +13,7 @@ pub type Leaf = plain(Number) | joined(Span) | inserted(NumberOrZero, Ordinal)
 pub data Span { first: Number, last: Number } where first < last
 
 pub type Side = front | back
+pub type Legibility = legible | illegible
 
 // One side of one leaf.
 pub data Place { leaf: Leaf, side: Side }
@@ -53,6 +54,16 @@ pub fn Leaf.bears(self, number: Int) -> Bool {
     :joined(span) => span.first <= number <= span.last
     :inserted(_, _) => false
   }
+}
+
+// The labels that a scan of this leaf may have. A volunteer may have noted just one of its numbers.
+pub fn Leaf.labels(self) -> List<Leaf> {
+  var labels: List<Leaf> = [self]
+  if self is :joined(span) {
+    for number in span.first..span.last + 1 { labels.push(:plain(number)) }
+  }
+
+  labels
 }
 
 // Leaves are read in the order of these.

@@ -3,6 +3,7 @@
 import cores
 import settings
 import system
+import server/attachments
 import server/auth
 import server/config
 import server/http
@@ -12,12 +13,14 @@ import ./access { Role, head_librarian_rank }
 import ./accounts
 import ./copies
 import ./editions
+import ./scans
 import ./state { database }
 
 fn add_routes(edit router: http.Router<Text>) {
   accounts.add_routes(edit router)
   editions.add_routes(edit router)
   copies.add_routes(edit router)
+  scans.add_routes(edit router)
   router.health("/healthz", () => true)
 }
 
@@ -32,12 +35,15 @@ pub fn main() {
   http_config = http.Config {
     max_body: 65_536,
     staff_role: Role.librarian.rank,
-    logged_params: ["id"],
+    logged_params: ["id", "scan_id"],
   }
+
+  // One copy's scans can take many gigabytes. What limits them is their number, in `State.rules`.
+  files = attachments.Options { max_bytes_per_owner: system.no_limit }
 
   // Check the settings first, since opening the data may upgrade it, and that can't be undone.
   http_config.validate(host)
-  with saved_state.Store = database.open() {
+  with saved_state.Store = database.open(saved_state.Options { files }) {
     members.add_admin_from_env(
       "LIBRARIAN_NAME",
       "LIBRARIAN_PASSWORD",

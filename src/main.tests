@@ -2,14 +2,15 @@
 import server/access_test { Customer }
 import server/request_search
 import server/scenarios
-import ./scenes { add_copy, add_edition, log_in, new_member, sign_up, with_server }
+import ./scenes { add_copy, add_edition, log_in, new_member, post_scan, sign_up, with_server }
 
 fn set_up_customer(name: Str) -> Customer {
   head = log_in("head")
   (volunteer, reader) = (new_member(head, name, "volunteer"), sign_up("{name}-reader"))
-  _ = add_copy(head, add_edition(head, name, 2), name)
+  _ = post_scan(volunteer, add_copy(head, add_edition(head, name, 2), name), "1 front legible")
   Customer {
     people: [volunteer, reader],
+    refused: [(reader, "POST PATCH DELETE /copies/*")],
     staff: [head],
     staff_only: [
       "PUT /roles",

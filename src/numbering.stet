@@ -58,6 +58,9 @@ pub fn Numbering.leaves(self) -> List<Leaf> {
   leaves.sorted_by(leaf => leaf.position())
 }
 
+// Returns the labels that name one of the leaves.
+pub fn Numbering.labels(self) -> Set<Leaf> { Set.of(@leaves().flat_map(leaf => leaf.labels())) }
+
 // Returns the expected sides in reading order.
 pub fn Numbering.places(self) -> List<Place> {
   var places = List<Place>()

@@ -42,3 +42,17 @@ pub fn post_copy(librarian: TestClient, edition: Str, name: Str) -> Reply {
 pub fn add_copy(librarian: TestClient, edition: Str, name: Str) -> Text {
   post_copy(librarian, edition, name).text_at("id")
 }
+
+// Returns bytes that begin as a JPEG does.
+pub fn picture(contents: Str) -> List<u8> {
+  var bytes: List<u8> = [0xff, 0xd8, 0xff, 0xe0]
+  bytes.extend(contents)
+  bytes
+}
+
+// Takes a label such as "12 front legible". The picture has the copy's id and the label in it.
+pub fn post_scan(volunteer: TestClient, copy_id: Str, label: Str) -> Reply {
+  [leaf, side, legibility] = label.words().list() else panic("a label has three words")
+  path = "/copies/{copy_id}/scans?leaf={leaf}&side={side}&legibility={legibility}"
+  volunteer.call_with_bytes("POST", path, picture("{copy_id} {label}"))
+}

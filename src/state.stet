@@ -1,7 +1,9 @@
 // The stored data, and the rules that every change to it follows.
+import server/attachments
 import server/saved_state { Tx }
 import server/store
 import ./access { Role }
+import ./leaf { Legibility, Place }
 import ./numbering { Numbering }
 
 pub type Name = Text where 1 <= it.char_count() <= 500, "must have 1 to 500 characters"
@@ -19,9 +21,26 @@ pub CopyIndexes is store.Indexes<Text, Printing> {
   fn add_keys(edit self, _id: Text, printing: Printing) { @edition.add(printing.edition_id) }
 }
 
+pub table ImageFormat | media_type: Str | extension: Str {
+  jpeg                | "image/jpeg"    | "jpg"
+  png                 | "image/png"     | "png"
+  webp                | "image/webp"    | "webp"
+}
+
+// `place` is as the volunteer labeled it. It's matched to the numbering whenever it's read, so a
+// correction of the numbering loses nothing, and can be undone.
+pub data Scan {
+  place: Place,
+  legibility: Legibility,
+  volunteer_id: Text,
+  image: attachments.File,
+  format: ImageFormat,
+}
+
 pub type State {
   pub editions: store.Table<Text, Edition> = store.Table(),
   pub copies: store.Table<Text, Printing, store.InMemory, CopyIndexes> = store.Table(),
+  pub scans: store.Table<(Text, Text), Scan> = store.Table(),  // by copy and id
 }
 
 pub State is store.Tables
@@ -35,15 +54,20 @@ pub fn State.copy_count(self, edition_id: Str) -> Int {
   @copies.count_by(it => it.edition, edition_id)
 }
 
+pub fn State.edition_of(self, printing: Printing) -> Edition {
+  @editions.get(printing.edition_id) else panic("every copy has an edition")
+}
+
 pub const database = saved_state.Database<State>.new()
 
 pub State is saved_state.Stored {
   keeps_members = true
+  keeps_files = true
 
   // This runs after every change, whichever route made it. If a rule is broken, nothing is saved.
   fn rules(before: State, after: State, edit tx: Tx) {
     // A new table won't compile until it's listed here.
-    State { editions, copies } = after
+    State { editions, copies, scans } = after
 
     is_librarian = tx.role >= Role.librarian.rank
     catalog_is_safe = editions.all_changes(before.editions, (_, _, _) => is_librarian)
@@ -65,7 +89,23 @@ pub State is saved_state.Stored {
       )
     tx.guard_rule("every copy has an edition", copies_have_editions)
 
-    // A request may break this rule. With a message, it gets 409.
+    scans_have_copies = scans.all_changes(
+      before.scans,
+      ((id, _), _, scan) => scan is none or copies.has(id),
+    )
+      and copies.all_changes(
+        before.copies,
+        (id, _, _) => copies.has(id) or scans.count_under(id) == 0,
+      )
+    tx.guard_rule("every scan has a copy", scans_have_copies)
+
+    // A request may break these limits. They have messages, so it gets 409.
+    tx.guard_rule(
+      "a copy has at most 10,000 scans",
+      scans.all_changes(before.scans, ((id, _), _, _) => scans.count_under(id) <= 10_000),
+      message: "A copy can have at most 10,000 scans.",
+    )
+
     tx.guard_rule(
       "an edition has at most 30 copies",
       copies.all_new_values(before.copies, it => it.edition_id, id => after.copy_count(id) <= 30),

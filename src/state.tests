@@ -9,11 +9,22 @@ const derge = Edition {
 
 const temple = Printing { edition_id: "derge", name: "Temple" }
 
+fn scan_by(volunteer_id: Str) -> Scan {
+  Scan {
+    place: Place { leaf: :plain(1), side: :front },
+    legibility: :legible,
+    volunteer_id,
+    image: attachments.fake_file("a picture"),
+    format: :jpeg,
+  }
+}
+
 // Returns whether the rules let this member make this edit to a small library.
 fn is_allowed(member: Str, role: Role, make_edit: fn(edit State)) -> Bool {
   var before = State {}
   before.editions.put("derge", derge)
   before.copies.put("temple", temple)
+  before.scans.put(("temple", "0"), scan_by("ann"))
   var after = copy before, tx = saved_state.fake_tx(member, Moment.epoch(), role.rank)
   make_edit(edit after)
   saved_state.run_rules(before, after, edit tx)
@@ -35,4 +46,17 @@ test "every copy has an edition" {
   stray = Printing { ..temple, edition_id: "unknown" }
   expect not is_allowed("ann", :librarian, state => state.copies.put("temple", stray))
   expect not is_allowed("ann", :librarian, state => state.editions.remove("derge"))
+}
+
+test "every scan has a copy" {
+  scan = scan_by("ann")
+  expect not is_allowed("ann", :librarian, state => state.scans.put(("unknown", "1"), scan))
+  expect not is_allowed("ann", :librarian, state => state.copies.remove("temple"))
+}
+
+test "a copy has at most 10,000 scans" {
+  (scan, total) = (scan_by("ann"), each(10_000, 10_001))
+  expect is_allowed("ann", :volunteer, state => {
+    for i in 1..total { state.scans.put(("temple", "{i}"), scan) }
+  }) == (total == 10_000)
 }

@@ -1,0 +1,112 @@
+// The routes for uploading and downloading scans.
+import error
+import json { Json }
+import server/attachments
+import server/http { Anyone, Created, Reply, Request }
+import server/rules
+import server/verbs { Verbs }
+import ./access { Volunteer }
+import ./leaf { Leaf, Legibility, Place, Side }
+import ./state { database, ImageFormat, Scan, State }
+
+const max_image_bytes = 100_000_000
+
+pub fn add_routes(edit router: http.Router<Text>) {
+  router.read("GET /copies/:id/scans", list)
+  router.stream("GET /copies/:id/scans/:scan_id/image", download)
+  router.with(http.Options { max_body: max_image_bytes, stream_body: true }, group => {
+    group.write_stream("POST /copies/:id/scans", upload)
+  })
+}
+
+data Label is http.Query { leaf: Leaf, side: Side, legibility: Legibility }
+
+data ScanView is Json {
+  id: Text,
+  leaf: Leaf,
+  side: Side,
+  legibility: Legibility,
+  is_placed: Bool,
+  url: Text,
+}
+
+data ScanList is Json { scans: List<ScanView> }
+
+pub fn image_url(copy_id: Str, scan_id: Str) -> Text { "/copies/{copy_id}/scans/{scan_id}/image" }
+
+// Returns the labels that have a place in this copy. Fails with 404 if there's no such copy.
+fn known_labels(state: State, copy_id: Str) -> Set<Leaf> {
+  state.edition_of(error.found(state.copies.get(copy_id))).numbering.labels()
+}
+
+fn view(copy_id: Str, id: Str, scan: Scan, labels: Set<Leaf>) -> ScanView {
+  ScanView {
+    id,
+    leaf: scan.place.leaf,
+    side: scan.place.side,
+    legibility: scan.legibility,
+    is_placed: labels.has(scan.place.leaf),
+    url: image_url(copy_id, id),
+  }
+}
+
+fn list(_: Anyone, request: Request, id: Str) -> ScanList {
+  database.read(request, state => {
+    labels = known_labels(state, id)
+    rows = state.scans.all().under(id).to_list()
+    ScanList { scans: rows.map((((_, scan_id), scan)) => view(id, scan_id, scan, labels)) }
+  })
+}
+
+// A leaf that the numbering lacks is accepted, since it's often the volunteer who finds it.
+fn upload(volunteer: Volunteer, edit out: http.Stream, request: Request, id: Str, label: Label) {
+  attachments.receive_only(
+    [:jpeg, :png, :webp],
+    request,
+    rules.caller(volunteer.caller),
+    database.upload_folder(),
+    max_image_bytes,
+    edit out,
+    database,
+    (state, _) => {
+      _ = error.found(state.copies.get(id))
+      id  // The file counts as this copy's.
+    },
+    (state, tx, image, file_type) => {
+      labels = known_labels(state, id)
+      scan_id = tx.new_id()
+      scan = Scan {
+        place: Place { leaf: label.leaf, side: label.side },
+        legibility: label.legibility,
+        volunteer_id: tx.user_id,
+        image,
+        format: format_of(file_type),
+      }
+
+      state.scans.insert((id, scan_id), scan)
+      Created(view(id, scan_id, scan, labels)).respond()
+    },
+  )
+}
+
+fn format_of(file_type: attachments.FileType) -> ImageFormat {
+  match file_type {
+    :jpeg => :jpeg
+    :png => :png
+    :webp => :webp
+    :gif | :pdf => panic("an upload of this type is refused")
+  }
+}
+
+fn download(_: Anyone, edit out: http.Stream, request: Request, id: Str, scan_id: Str) {
+  scan = database.read(request, state => error.found(state.scans.get((id, scan_id))))
+  name = "{scan.place.leaf}-{scan.place.side.name}-copy-{id}.{scan.format.extension}"
+  attachments.send(
+    request,
+    database.upload_folder(),
+    scan.image,
+    scan.format.media_type,
+    name,
+    edit out,
+  )
+}

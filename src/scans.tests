@@ -1,0 +1,89 @@
+import tasks
+import server/scenarios { anonymous, power_loss, start }
+import ./scenes {
+  add_copy, add_edition, log_in, new_member, picture, post_scan, sign_up, with_server,
+}
+
+test "a volunteer's scan survives a power failure, and anyone can download it" with scenarios {
+  with_server(() => {
+    head = log_in("head")
+    temple = add_copy(head, add_edition(head, "Derge", 2), "Temple")
+    added = post_scan(new_member(head, "ann", "volunteer"), temple, "2 back illegible")
+    expect added.status() == 201 and added.json_at("is_placed") == "true"
+
+    power_loss()
+    start([])
+    image = anonymous().get(added.text_at("url"))
+    expect image.bytes() == picture("{temple} 2 back illegible")
+    expect image.header("content-type") == "image/jpeg"
+    expect image.header("content-disposition").contains("2-back-copy-{temple}.jpg")
+    expect anonymous().get("/copies/{temple}/scans").text_at("scans.0.legibility") == "illegible"
+    expect head.delete("/copies/{temple}").status() == 409
+  })
+}
+
+test "an upload needs a volunteer, a copy, a whole label and a picture" with scenarios {
+  with_server(() => {
+    head = log_in("head")
+    temple = add_copy(head, add_edition(head, "Derge", 2), "Temple")
+    expect post_scan(anonymous(), temple, "1 front legible").status() == 401
+    expect post_scan(sign_up("bo"), temple, "1 front legible").status() == 403
+    expect post_scan(head, "unknown", "1 front legible").status() == 404
+    for label in ["1a front legible", "1 top legible", "1 front faint"] {
+      expect post_scan(head, temple, label).status() == 400
+    }
+
+    path = "/copies/{temple}/scans?leaf=1&side=front"
+    expect head.call_with_bytes("POST", path, picture("")).status() == 400
+    for body in ["", "<html>"] {
+      expect head.call_with_bytes("POST", "{path}&legibility=legible", body).status() == 415
+    }
+
+    expect head.get("/copies/{temple}/scans").int_at("scans.size") == 0
+  })
+}
+
+test "a scan of an unrecorded leaf waits for the librarian to record it" with scenarios {
+  with_server(() => {
+    head = log_in("head")
+    edition = add_edition(head, "Derge", 2)
+    temple = add_copy(head, edition, "Temple")
+    expect post_scan(head, temple, "1.1 front legible").json_at("is_placed") == "false"
+    _ = head.patch("/editions/{edition}", `{"numbering":{"irregular_leaves":["1.1"]}}`)
+    expect head.get("/copies/{temple}/scans").json_at("scans.0.is_placed") == "true"
+  })
+}
+
+test "a copy isn't deleted from under an upload" with scenarios {
+  with_server(() => {
+    head = log_in("head")
+    temple = add_copy(head, add_edition(head, "Derge", 2), "Temple")
+    statuses = simulate(
+      only: [],
+      () => tasks.all(
+        () => post_scan(head, temple, "1 front legible").status(),
+        () => head.delete("/copies/{temple}").status(),
+      ),
+    )
+    expect statuses == (201, 409) or statuses == (404, 204)
+  })
+}
+
+// This runs many times, with a crash, a power loss or a bad disk at each write in turn.
+test "whatever fails, an accepted scan is kept and a retry doesn't save it twice" with scenarios {
+  with_server(() => {
+    head = log_in("head")
+    temple = add_copy(head, add_edition(head, "Derge", 2), "Temple")
+    labels = ["1 front legible", "1 back legible"]
+    clients = [head.with_header("idempotency-key", "a"), head.with_header("idempotency-key", "b")]
+    replies = simulate(() => tasks.map_index(2, i => post_scan(clients[i], temple, labels[i])))
+
+    for i, reply in replies {
+      expected = picture("{temple} {labels[i]}")
+      if reply.end is :status(201) { expect head.get(reply.text_at("url")).bytes() == expected }
+      expect head.get(post_scan(clients[i], temple, labels[i]).text_at("url")).bytes() == expected
+    }
+
+    expect head.get("/copies/{temple}/scans").int_at("scans.size") == 2
+  })
+}
