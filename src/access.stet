@@ -1,5 +1,6 @@
 // Who may do what. Anyone may read, volunteers upload scans, and librarians keep the catalog.
 import server/http
+import server/saved_state { Tx }
 import server/verbs
 
 // Each role includes those above it in this table. `rank` is what's stored with an account.
@@ -16,3 +17,10 @@ pub type Volunteer = verbs.HasRole<Text, 1>
 
 // main sets the server's staff role to a librarian's.
 pub type Librarian = http.Staff<Text>
+
+pub fn is_by_librarian(tx: Tx) -> Bool { tx.role >= Role.librarian.rank }
+
+// A volunteer looks after their own scans, and a librarian after everyone's.
+pub fn may_change_scan(tx: Tx, volunteer_id: Str) -> Bool {
+  is_by_librarian(tx) or (tx.role >= Role.volunteer.rank and tx.user_id == volunteer_id)
+}

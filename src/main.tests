@@ -7,7 +7,10 @@ import ./scenes { add_copy, add_edition, log_in, new_member, post_scan, sign_up,
 fn set_up_customer(name: Str) -> Customer {
   head = log_in("head")
   (volunteer, reader) = (new_member(head, name, "volunteer"), sign_up("{name}-reader"))
-  _ = post_scan(volunteer, add_copy(head, add_edition(head, name, 2), name), "1 front legible")
+  edition = add_edition(head, name, 6)
+  irregular = `{"numbering":{"irregular_leaves":["1.1","2-3"],"skipped_numbers":[4,5]}}`
+  _ = head.patch("/editions/{edition}", irregular)
+  _ = post_scan(volunteer, add_copy(head, edition, name), "1 front legible")
   Customer {
     people: [volunteer, reader],
     refused: [(reader, "POST PATCH DELETE /copies/*")],

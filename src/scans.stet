@@ -2,8 +2,9 @@
 import error
 import json { Json }
 import server/attachments
-import server/http { Anyone, Created, Reply, Request }
+import server/http { Anyone, Created, Reply, Request, Response }
 import server/rules
+import server/saved_state { Tx }
 import server/verbs { Verbs }
 import ./access { Volunteer }
 import ./leaf { Leaf, Legibility, Place, Side }
@@ -14,12 +15,16 @@ const max_image_bytes = 100_000_000
 pub fn add_routes(edit router: http.Router<Text>) {
   router.read("GET /copies/:id/scans", list)
   router.stream("GET /copies/:id/scans/:scan_id/image", download)
+  router.write("PATCH /copies/:id/scans/:scan_id", relabel)
+  router.write("DELETE /copies/:id/scans/:scan_id", delete)
   router.with(http.Options { max_body: max_image_bytes, stream_body: true }, group => {
     group.write_stream("POST /copies/:id/scans", upload)
   })
 }
 
 data Label is http.Query { leaf: Leaf, side: Side, legibility: Legibility }
+
+data Relabeling is Json { leaf: Leaf, side: Side, legibility: Legibility }
 
 data ScanView is Json {
   id: Text,
@@ -109,4 +114,39 @@ fn download(_: Anyone, edit out: http.Stream, request: Request, id: Str, scan_id
     name,
     edit out,
   )
+}
+
+fn scan_to_change(state: State, tx: Tx, copy_id: Str, id: Str) -> Scan {
+  scan = error.found(state.scans.get((copy_id, id)))
+  if not access.may_change_scan(tx, scan.volunteer_id) {
+    fail error.forbidden("this is another volunteer's scan")
+  }
+
+  scan
+}
+
+fn relabel(
+  volunteer: Volunteer,
+  request: Request,
+  id: Str,
+  scan_id: Str,
+  patch: http.Patch<Relabeling>,
+) -> Response {
+  database.write(request, volunteer.caller, (state, tx) => {
+    var scan = scan_to_change(state, tx, id, scan_id)
+    Place { leaf, side } = scan.place
+    label = patch.applied_to(Relabeling { leaf, side, legibility: scan.legibility })
+    scan.place = Place { leaf: label.leaf, side: label.side }
+    scan.legibility = label.legibility
+    state.scans.put((id, scan_id), scan)
+    http.json_of(200, view(id, scan_id, scan, known_labels(state, id)))
+  })
+}
+
+fn delete(volunteer: Volunteer, request: Request, id: Str, scan_id: Str) -> Response {
+  database.write(request, volunteer.caller, (state, tx) => {
+    _ = scan_to_change(state, tx, id, scan_id)
+    state.scans.remove((id, scan_id))
+    http.empty(204)
+  })
 }

@@ -87,3 +87,23 @@ test "whatever fails, an accepted scan is kept and a retry doesn't save it twice
     expect head.get("/copies/{temple}/scans").int_at("scans.size") == 2
   })
 }
+
+test "only its volunteer or a librarian relabels or removes a scan" with scenarios {
+  with_server(() => {
+    head = log_in("head")
+    (ann, bo) = (new_member(head, "ann", "volunteer"), new_member(head, "bo", "volunteer"))
+    temple = add_copy(head, add_edition(head, "Derge", 2), "Temple")
+    path = "/copies/{temple}/scans/{post_scan(ann, temple, "1 front legible").text_at("id")}"
+    expect bo.patch(path, `{"leaf":"2"}`).status() == 403 and bo.delete(path).status() == 403
+
+    expect ann.patch(path, `{"leaf":"2","side":"back"}`).text_at("legibility") == "legible"
+    expect head.patch(path, `{"legibility":"illegible"}`).status() == 200
+    saved = bo.get("/copies/{temple}/scans")
+    expect saved.text_at("scans.0.leaf") == "2" and saved.text_at("scans.0.side") == "back"
+    expect saved.text_at("scans.0.legibility") == "illegible"
+    expect bo.get("{path}/image").bytes() == picture("{temple} 1 front legible")
+
+    expect ann.delete(path).status() == 204
+    expect bo.get("{path}/image").status() == 404 and ann.delete(path).status() == 404
+  })
+}

@@ -2,7 +2,7 @@
 import server/attachments
 import server/saved_state { Tx }
 import server/store
-import ./access { Role }
+import ./access
 import ./leaf { Legibility, Place }
 import ./numbering { Numbering }
 
@@ -69,7 +69,7 @@ pub State is saved_state.Stored {
     // A new table won't compile until it's listed here.
     State { editions, copies, scans } = after
 
-    is_librarian = tx.role >= Role.librarian.rank
+    is_librarian = access.is_by_librarian(tx)
     catalog_is_safe = editions.all_changes(before.editions, (_, _, _) => is_librarian)
       and copies.all_changes(before.copies, (_, _, _) => is_librarian)
     tx.guard_rule("only a librarian changes the catalog", catalog_is_safe)
@@ -98,6 +98,23 @@ pub State is saved_state.Stored {
         (id, _, _) => copies.has(id) or scans.count_under(id) == 0,
       )
     tx.guard_rule("every scan has a copy", scans_have_copies)
+
+    scans_are_safe = scans.all_old_rows(
+      before.scans,
+      scan => access.may_change_scan(tx, scan.volunteer_id),
+    )
+      and scans.all_new_values(
+        before.scans,
+        scan => scan.volunteer_id,
+        id => access.may_change_scan(tx, id),
+      )
+    tx.guard_rule("only its volunteer or a librarian changes a scan", scans_are_safe)
+
+    images_are_fixed = scans.all_changes(before.scans, (_, earlier, later) => {
+      earlier is none or later is none or earlier?.image == later?.image
+    })
+
+    tx.guard_rule("a scan's image never changes", images_are_fixed)
 
     // A request may break these limits. They have messages, so it gets 409.
     tx.guard_rule(

@@ -1,5 +1,6 @@
 // These tests break each rule in `State.rules` on purpose. The routes never do, so nothing else
 // would notice if a rule were weakened or removed.
+import ./access { Role }
 
 const derge = Edition {
   title: "Heart Sutra",
@@ -59,4 +60,18 @@ test "a copy has at most 10,000 scans" {
   expect is_allowed("ann", :volunteer, state => {
     for i in 1..total { state.scans.put(("temple", "{i}"), scan) }
   }) == (total == 10_000)
+}
+
+test "only its volunteer or a librarian changes a scan" {
+  key = ("temple", "0")
+  expect is_allowed("ann", :volunteer, state => state.scans.remove(key))
+  expect is_allowed("bo", :librarian, state => state.scans.remove(key))
+  expect not is_allowed("bo", :volunteer, state => state.scans.remove(key))
+  expect not is_allowed("ann", :reader, state => state.scans.remove(key))
+  expect not is_allowed("bo", :volunteer, state => state.scans.put(("temple", "1"), scan_by("ann")))
+}
+
+test "a scan's image never changes" {
+  swapped = Scan { ..scan_by("ann"), image: attachments.fake_file("another picture") }
+  expect not is_allowed("ann", :librarian, state => state.scans.put(("temple", "0"), swapped))
 }
