@@ -13,6 +13,7 @@ import ./access { Role, head_librarian_rank }
 import ./accounts
 import ./copies
 import ./editions
+import ./readings
 import ./scans
 import ./state { database }
 
@@ -21,6 +22,7 @@ fn add_routes(edit router: http.Router<Text>) {
   editions.add_routes(edit router)
   copies.add_routes(edit router)
   scans.add_routes(edit router)
+  readings.add_routes(edit router)
   router.health("/healthz", () => true)
 }
 

@@ -3,6 +3,7 @@ import server/attachments
 import server/saved_state { Tx }
 import server/store
 import ./access
+import ./assembly { Candidate }
 import ./leaf { Legibility, Place }
 import ./numbering { Numbering }
 
@@ -56,6 +57,17 @@ pub fn State.copy_count(self, edition_id: Str) -> Int {
 
 pub fn State.edition_of(self, printing: Printing) -> Edition {
   @editions.get(printing.edition_id) else panic("every copy has an edition")
+}
+
+// Returns the scans of every copy that was printed from an edition's blocks.
+pub fn State.candidates(self, edition_id: Str) -> List<Candidate> {
+  @copies_of(edition_id).flat_map(((copy_id, _)) => @candidates_in(copy_id))
+}
+
+fn State.candidates_in(self, id: Str) -> List<Candidate> {
+  @scans.all().under(id).to_list().map((((copy_id, scan_id), scan)) => {
+    Candidate { copy_id, scan_id, place: scan.place, legibility: scan.legibility }
+  })
 }
 
 pub const database = saved_state.Database<State>.new()
