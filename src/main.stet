@@ -14,6 +14,7 @@ import ./accounts
 import ./copies
 import ./editions
 import ./readings
+import ./rescans
 import ./scans
 import ./state { database }
 
@@ -23,6 +24,7 @@ fn add_routes(edit router: http.Router<Text>) {
   copies.add_routes(edit router)
   scans.add_routes(edit router)
   readings.add_routes(edit router)
+  rescans.add_routes(edit router)
   router.health("/healthz", () => true)
 }
 

@@ -26,7 +26,7 @@ data Label is http.Query { leaf: Leaf, side: Side, legibility: Legibility }
 
 data Relabeling is Json { leaf: Leaf, side: Side, legibility: Legibility }
 
-data ScanView is Json {
+pub data ScanView is Json {
   id: Text,
   leaf: Leaf,
   side: Side,
@@ -55,12 +55,15 @@ fn view(copy_id: Str, id: Str, scan: Scan, labels: Set<Leaf>) -> ScanView {
   }
 }
 
+// Returns a copy's scans, oldest first.
+pub fn views_of(state: State, copy_id: Str) -> List<ScanView> {
+  labels = known_labels(state, copy_id)
+  rows = state.scans.all().under(copy_id).to_list()
+  rows.map((((_, id), scan)) => view(copy_id, id, scan, labels))
+}
+
 fn list(_: Anyone, request: Request, id: Str) -> ScanList {
-  database.read(request, state => {
-    labels = known_labels(state, id)
-    rows = state.scans.all().under(id).to_list()
-    ScanList { scans: rows.map((((_, scan_id), scan)) => view(id, scan_id, scan, labels)) }
-  })
+  database.read(request, state => ScanList { scans: views_of(state, id) })
 }
 
 // A leaf that the numbering lacks is accepted, since it's often the volunteer who finds it.
