@@ -58,8 +58,11 @@ pub fn Numbering.leaves(self) -> List<Leaf> {
   leaves.sorted_by(leaf => leaf.position())
 }
 
-// Returns the labels that name one of the leaves.
-pub fn Numbering.labels(self) -> Set<Leaf> { Set.of(@leaves().flat_map(leaf => leaf.labels())) }
+// Whether a label names one of the leaves. Every upload asks, so this doesn't list them all.
+pub fn Numbering.has_leaf(self, label: Leaf) -> Bool {
+  :plain(number) = label else return @irregular_leaves.has(label)
+  @first_leaf <= number <= @last_leaf and not @skipped_numbers.has(number)
+}
 
 // Returns the expected sides in reading order.
 pub fn Numbering.places(self) -> List<Place> {

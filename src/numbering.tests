@@ -42,3 +42,12 @@ test "a numbering that contradicts itself has a problem" {
   expect numbered(1, 5, "6.1").problem() == :misplaced(6)
   expect numbered(3, 5, "1.1").problem() == :misplaced(1)
 }
+
+test "a label is known if a scan with it would be placed" {
+  numbering = numbered(2, 7, "1.1 4-6 6.2", [3])
+  placed = numbering.leaves().flat_map(leaf => leaf.labels())
+  for label in numbered(1, 8, "1.1 1.2 4-5 4-6 6.1 6.2").irregular_leaves
+      + numbered(1, 8, "").leaves() {
+    expect numbering.has_leaf(label) == placed.has(label)
+  }
+}

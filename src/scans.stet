@@ -8,6 +8,7 @@ import server/saved_state { Tx }
 import server/verbs { Verbs }
 import ./access { Volunteer }
 import ./leaf { Leaf, Legibility, Place, Side }
+import ./numbering { Numbering }
 import ./state { database, ImageFormat, Scan, State }
 
 const max_image_bytes = 100_000_000
@@ -39,27 +40,27 @@ data ScanList is Json { scans: List<ScanView> }
 
 pub fn image_url(copy_id: Str, scan_id: Str) -> Text { "/copies/{copy_id}/scans/{scan_id}/image" }
 
-// Returns the labels that have a place in this copy. Fails with 404 if there's no such copy.
-fn known_labels(state: State, copy_id: Str) -> Set<Leaf> {
-  state.edition_of(error.found(state.copies.get(copy_id))).numbering.labels()
+// Fails with 404 if there's no such copy.
+fn numbering_of(state: State, copy_id: Str) -> Numbering {
+  state.edition_of(error.found(state.copies.get(copy_id))).numbering
 }
 
-fn view(copy_id: Str, id: Str, scan: Scan, labels: Set<Leaf>) -> ScanView {
+fn view(copy_id: Str, id: Str, scan: Scan, numbering: Numbering) -> ScanView {
   ScanView {
     id,
     leaf: scan.place.leaf,
     side: scan.place.side,
     legibility: scan.legibility,
-    is_placed: labels.has(scan.place.leaf),
+    is_placed: numbering.has_leaf(scan.place.leaf),
     url: image_url(copy_id, id),
   }
 }
 
 // Returns a copy's scans, oldest first.
 pub fn views_of(state: State, copy_id: Str) -> List<ScanView> {
-  labels = known_labels(state, copy_id)
+  numbering = numbering_of(state, copy_id)
   rows = state.scans.all().under(copy_id).to_list()
-  rows.map((((_, id), scan)) => view(copy_id, id, scan, labels))
+  rows.map((((_, id), scan)) => view(copy_id, id, scan, numbering))
 }
 
 fn list(_: Anyone, request: Request, id: Str) -> ScanList {
@@ -81,7 +82,7 @@ fn upload(volunteer: Volunteer, edit out: http.Stream, request: Request, id: Str
       id  // The file counts as this copy's.
     },
     (state, tx, image, file_type) => {
-      labels = known_labels(state, id)
+      numbering = numbering_of(state, id)
       scan_id = tx.new_id()
       scan = Scan {
         place: Place { leaf: label.leaf, side: label.side },
@@ -92,7 +93,7 @@ fn upload(volunteer: Volunteer, edit out: http.Stream, request: Request, id: Str
       }
 
       state.scans.insert((id, scan_id), scan)
-      Created(view(id, scan_id, scan, labels)).respond()
+      Created(view(id, scan_id, scan, numbering)).respond()
     },
   )
 }
@@ -142,7 +143,7 @@ fn relabel(
     scan.place = Place { leaf: label.leaf, side: label.side }
     scan.legibility = label.legibility
     state.scans.put((id, scan_id), scan)
-    http.json_of(200, view(id, scan_id, scan, known_labels(state, id)))
+    http.json_of(200, view(id, scan_id, scan, numbering_of(state, id)))
   })
 }
 
