@@ -3,12 +3,26 @@
 import exec
 import json { Json }
 import settings
+import tasks
 import unix
 import web
 
 data Login is Json { name: Text, password: Text }
 data LoggedIn is Json { token: Text }
 data Added is Json { id: Text }
+data Edition is Json { id: Text, leaves: List<Text> }
+data Side { leaf: Text, side: Text }
+
+data Reading is Json {
+  switches: Int,
+  substitutes: Int,
+  illegible: Int,
+  gaps: Int,
+  sides: List<Side>,
+}
+
+data Rescans is Json { rescans: List<Side> }
+data Scans is Json { scans: List<Side> }
 
 const librarian = Login { name: "head", password: "a long password" }
 
@@ -30,20 +44,87 @@ fn start() -> exec.Child {
   server
 }
 
+fn check(holds: Bool, what: Str) {
+  if not holds { panic("{what}") }
+}
+
+// The longest edition has 2,000 numbered leaves and 500 inserted ones.
+fn add_longest_edition(api: web.Client) -> Edition {
+  inserted = List.filled_by(500, i => "{i * 4}.1")
+  numbering = json.object().put("last_leaf", 2000).put("irregular_leaves", inserted)
+  fields =
+    json.object().put("title", "Sutras").put("blocks", "Derge").object("numbering", numbering)
+  api.post_json<Edition>("/editions", fields.finish())
+}
+
+fn picture(size: Size) -> List<u8> {
+  var bytes: List<u8> = [0xff, 0xd8, 0xff, 0xe0]
+  bytes.grow_to(size, 7)
+  bytes
+}
+
+// `side` counts from the edition's first side.
+fn upload_path(edition: Edition, copy_id: Str, side: Int, is_legible: Bool) -> Url {
+  face = if side % 2 == 0 { "front" } else { "back" }
+  legibility = if is_legible { "legible" } else { "illegible" }
+  "/copies/{copy_id}/scans?leaf={edition.leaves[side / 2]}&side={face}&legibility={legibility}"
+}
+
 fn main() {
   url = settings.url("URL") else panic("URL isn't set")
-  var api = web.Client { site: web.site(url) }
-  server = start()
+  var api = web.Client { site: web.site(url), timeout: 120s }, server = start()
   token = api.post_json<LoggedIn>("/login", json.encode(librarian)).token
   api.auth = web.bearer_from_secret(copy token, url)
-  _ = api.post_json<Added>(
-    "/editions",
-    `{"title":"Heart Sutra","blocks":"Derge","numbering":{"last_leaf":5}}`,
+
+  edition = add_longest_edition(api)
+  copies = List.filled_by(30, i => {
+    fields = json.object().put("edition_id", edition.id).put("name", "Copy {i}")
+    api.post_json<Added>("/copies", fields.finish()).id
+  })
+
+  // The first copy has as many scans as it may, and every tenth side of it is illegible. The others
+  // each have the first hundred sides, unless SCANS_PER_COPY asks for more.
+  per_copy = Env.get("SCANS_PER_COPY")?.to_int() else 100
+  small = picture(100)
+  for at, copy_id in copies {
+    _ = tasks.map_index(if at == 0 { 9_999 } else { per_copy }, 32, i => {
+      api.post(
+        upload_path(edition, copy_id, i % 5000, at > 0 or i % 10 > 0),
+        :bytes("image/jpeg", small),
+      ).status
+    })
+  }
+
+  largest = picture(100_000_000)
+  path = upload_path(edition, copies[0], 4999, true)
+  last = json.decode<Added>(api.post(path, :bytes("image/jpeg", largest)).body)
+  one_more = api.send(path, web.Request { method: "POST", body: :bytes("image/jpeg", small) })
+  check(one_more.status() == 409, "a copy took too many scans")
+
+  // It's all really on the disk.
+  _ = exec.stop(server, :kill, 0s)
+  server = start()
+  began = Clock.monotonic()
+  reading = api.get_json<Reading>("/copies/{copies[0]}/reading")
+  Console.print("a reading took {Clock.monotonic() - began}")
+  filled = min(per_copy, 5000) / 10
+  check(reading.sides.size == 5000 and reading.gaps == 0, "sides are missing")
+  check(
+    reading.substitutes == filled and reading.illegible == 500 - filled,
+    "the wrong scans were chosen",
   )
+  check(reading.switches == 2 * filled - 1, "the switches are wrong")
+  check(api.get_json<Reading>("/editions/{edition.id}/reading").switches <= 1, "too many switches")
+  check(
+    api.get_json<Rescans>("/copies/{copies[0]}/rescans").rescans.size == 500,
+    "the rescans are wrong",
+  )
+  check(api.get_json<Scans>("/copies/{copies[0]}/scans").scans.size == 10_000, "scans are lost")
+  image =
+    api.request("/copies/{copies[0]}/scans/{last.id}/image", web.Request { max_body: 200_000_000 })
+  check(image.body == largest, "the largest image changed")
 
   // On Windows, :term is a kill.
   stopped = exec.stop(server, :term, 10s)
-  if stopped is not :exited(0) and Process.system() is not :windows {
-    panic("the server didn't stop cleanly")
-  }
+  check(stopped is :exited(0) or Process.system() is :windows, "the server didn't stop cleanly")
 }
