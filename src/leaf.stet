@@ -56,8 +56,16 @@ pub fn Leaf.bears(self, number: Int) -> Bool {
   }
 }
 
-// The labels that a scan of this leaf may have. A volunteer may have noted just one of its numbers.
+// Whether a scan with this label is of this leaf. A volunteer may have noted just one of its
+// numbers.
+pub spec fn Leaf.answers_to(self, label: Leaf) -> Bool {
+  label == self
+    or (self is :joined(span) and label is :plain(number) and span.first <= number <= span.last)
+}
+
 pub fn Leaf.labels(self) -> List<Leaf> {
+  claim every label: Leaf { result.has(label) == @answers_to(label) }
+
   var labels: List<Leaf> = [self]
   if self is :joined(span) {
     for number in span.first..span.last + 1 { labels.push(:plain(number)) }
