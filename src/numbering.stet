@@ -19,8 +19,21 @@ pub Numbering is Json
 // Each has the number that it's about, or that the inserted leaf follows.
 pub type Problem = backward | out_of_range(Int) | used_twice(Int) | misplaced(Int) | repeated(Int)
 
+// No number is on two leaves or is both used and skipped, and no leaf is recorded twice.
+pub spec fn Numbering.is_consistent(self) -> Bool {
+  (every number in 1..max_number + 1 {
+    @irregular_leaves.count(leaf => leaf.bears(number)) + @skipped_numbers.count(it => it == number)
+      <= if @first_leaf <= number <= @last_leaf { 1 } else { 0 }
+  })
+    and every leaf in @irregular_leaves {
+      if leaf is :inserted(_, _) { @irregular_leaves.count(other => other == leaf) == 1 }
+    }
+}
+
 // Returns what's wrong with a numbering that contradicts itself.
 pub fn Numbering.problem(self) -> Problem? {
+  claim if result is none { @is_consistent() }
+
   if @first_leaf > @last_leaf { return :backward }
   for number in 1..max_number + 1 {
     mentions = @mentions(number)
@@ -50,11 +63,43 @@ fn Numbering.has_room_after(self, number: Int) -> Bool {
 
 // Returns the leaves in reading order.
 pub fn Numbering.leaves(self) -> List<Leaf> {
+  claim every at in 1..result.size { result[at - 1].position() <= result[at].position() }
+
+  // Each number is on exactly one leaf, unless it's skipped or out of range.
+  claim if @is_consistent() {
+    every number in 1..max_number + 1 {
+      result.count(leaf => leaf.bears(number))
+        == if @first_leaf <= number <= @last_leaf and not @skipped_numbers.has(number) {
+          1
+        } else {
+          0
+        }
+    }
+  }
+
+  claim if @is_consistent() {
+    every leaf: Leaf { result.count(other => other == leaf) <= 1 }
+  }
+
+  // The inserted and joined leaves are just those that were recorded.
+  claim every leaf: Leaf {
+    if leaf is not :plain(_) {
+      result.count(other => other == leaf) == @irregular_leaves.count(other => other == leaf)
+    }
+  }
+
   var leaves: List<Leaf> = copy @irregular_leaves
   for number in @first_leaf..@last_leaf + 1 {
+    invariant every n in 1..max_number + 1 {
+      leaves.count(leaf => leaf.bears(n))
+        == @irregular_leaves.count(leaf => leaf.bears(n))
+          + if @first_leaf <= n < number and @mentions(n) == 0 { 1 } else { 0 }
+    }
+
     if @mentions(number) == 0 { leaves.push(:plain(number)) }
   }
 
+  proof none_repeats(self, leaves)
   leaves.sorted_by(leaf => leaf.position())
 }
 
@@ -66,6 +111,12 @@ pub fn Numbering.has_leaf(self, label: Leaf) -> Bool {
 
 // Returns the expected sides in reading order.
 pub fn Numbering.places(self) -> List<Place> {
+  claim result.size == 2 * @leaves().size
+  claim every at, leaf in @leaves() {
+    result[2 * at] == Place { leaf, side: :front }
+      and result[2 * at + 1] == Place { leaf, side: :back }
+  }
+
   var places = List<Place>()
   for leaf in @leaves() {
     places.push(Place { leaf, side: :front })
@@ -73,4 +124,33 @@ pub fn Numbering.places(self) -> List<Place> {
   }
 
   places
+}
+
+// A leaf that came twice would have its number twice, or else be recorded twice.
+proof fn none_repeats(numbering: Numbering, leaves: [Leaf]) {
+  require if numbering.is_consistent() {
+    every n in 1..max_number + 1 { leaves.count(leaf => leaf.bears(n)) <= 1 }
+  }
+
+  require every leaf: Leaf {
+    if leaf is :inserted(_, _) {
+      leaves.count(other => other == leaf)
+        == numbering.irregular_leaves.count(other => other == leaf)
+    }
+  }
+
+  claim every leaf: Leaf {
+    if numbering.is_consistent() { leaves.count(other => other == leaf) <= 1 }
+  } by {
+    match leaf {
+      :plain(number) => at_most_its_number(leaves, leaf, number)
+      :joined(span) => at_most_its_number(leaves, leaf, span.first)
+      :inserted(_, _) => {}
+    }
+  }
+}
+
+proof fn at_most_its_number(leaves: [Leaf], leaf: Leaf, number: Number) {
+  require leaf.bears(number)
+  claim leaves.count(other => other == leaf) <= leaves.count(other => other.bears(number))
 }

@@ -25,6 +25,33 @@ fn read_edition(_: Anyone, request: Request, id: Str) -> ReadingView {
 }
 
 fn reading_of(state: State, edition_id: Str, favored: Text?) -> Reading {
+  claim succeeds == (state.editions.row(edition_id) is not none)
+  claim if succeeds and state.editions.row(edition_id) is some(edition) {
+    result.entries.map(entry => entry.place) == edition.numbering.places()
+  }
+
+  // Every scan is of the right side, and from a copy that was printed from the same blocks.
+  claim if succeeds {
+    every entry in result.entries {
+      if entry.source.scan() is some(scan) {
+        state.offers(edition_id, scan) and scan.shows(entry.place)
+      }
+    }
+  }
+
+  // A reader never gets a gap when there's a scan, nor an illegible scan when there's a legible
+  // one.
+  claim if succeeds {
+    every entry in result.entries {
+      every stored: Candidate {
+        if state.offers(edition_id, stored) and stored.shows(entry.place) {
+          entry.source.scan() is some(scan)
+            and (scan.legibility is :legible or stored.legibility is :illegible)
+        }
+      }
+    }
+  }
+
   edition = error.found(state.editions.get(edition_id))
   assembly.assemble(edition.numbering.places(), state.candidates(edition_id), favored)
 }
@@ -61,6 +88,11 @@ fn copy_view(state: State, id: Str) -> CopyView {
 }
 
 fn side_view(state: State, number: Int, entry: Entry) -> SideView {
+  claim result.leaf == entry.place.leaf and result.side == entry.place.side
+  claim (result.source is :substitute) == (entry.source is :substitute(_))
+  claim (result.source is :gap) == (entry.source is :gap)
+  claim result.scan?.from_copy.id == entry.source.scan()?.copy_id
+
   source: SourceView = match entry.source {
     :gap => :gap
     :main(_) => :main

@@ -22,14 +22,42 @@ fn list(_: Anyone, request: Request, id: Str) -> RescanList {
   database.read(request, state => {
     printing = error.found(state.copies.get(id))
     places = state.edition_of(printing).numbering.places()
-    sides = assembly.by_side(places, state.candidates(printing.edition_id))
     RescanList {
-      rescans: List
-        .filled_by(places.size, at => rescan(id, places[at], sides[at]))
-        .filter_map(it => it),
+      rescans: rescans_for(id, places, state.candidates(printing.edition_id)),
       unplaced_scans: scans.views_of(state, id).filter(scan => not scan.is_placed),
     }
   })
+}
+
+spec fn lists(rescans: [Rescan], place: Place) -> Bool {
+  any listed in rescans { listed.leaf == place.leaf and listed.side == place.side }
+}
+
+// Whether the copy has no legible scan of this side.
+spec fn is_wanted(copy_id: Str, place: Place, found: [Candidate]) -> Bool {
+  every scan in found {
+    not (scan.copy_id == copy_id and scan.shows(place) and scan.legibility is :legible)
+  }
+}
+
+fn rescans_for(copy_id: Str, places: [Place], found: [Candidate]) -> List<Rescan> {
+  claim every place: Place {
+    lists(result, place) == (places.has(place) and is_wanted(copy_id, place, found))
+  }
+
+  sides = assembly.by_side(places, found)
+  var rescans = List<Rescan>()
+  for at, place in places {
+    invariant every done: Place {
+      lists(rescans, done) == (places[..at].has(done) and is_wanted(copy_id, done, found))
+    }
+
+    needed = rescan(copy_id, place, sides[at])
+    prove (needed is not none) == is_wanted(copy_id, place, found)
+    if needed is some(listed) { rescans.push(listed) }
+  }
+
+  rescans
 }
 
 // Takes every copy's scans of one side. Returns none if this copy's is good.

@@ -48,6 +48,11 @@ pub State is store.Tables
 
 // Returns an edition's copies with their ids, oldest first.
 pub fn State.copies_of(self, edition_id: Str) -> List<(Text, Printing)> {
+  claim every id: Text {
+    (any (each_id, _) in result { each_id == id })
+      == (@copies.row(id)?.edition_id == some(edition_id))
+  }
+
   @copies.all_with_key(it => it.edition, edition_id).to_list()
 }
 
@@ -59,12 +64,42 @@ pub fn State.edition_of(self, printing: Printing) -> Edition {
   @editions.get(printing.edition_id) else panic("every copy has an edition")
 }
 
+// Whether this describes a stored scan, of a copy that was printed from this edition's blocks.
+pub spec fn State.offers(self, edition_id: Str, candidate: Candidate) -> Bool {
+  @copies.row(candidate.copy_id) is some(printing)
+    and printing.edition_id == edition_id
+    and @holds(candidate)
+}
+
+spec fn State.holds(self, candidate: Candidate) -> Bool {
+  @scans.row((candidate.copy_id, candidate.scan_id)) is some(scan)
+    and scan.place == candidate.place
+    and scan.legibility == candidate.legibility
+}
+
 // Returns the scans of every copy that was printed from an edition's blocks.
 pub fn State.candidates(self, edition_id: Str) -> List<Candidate> {
-  @copies_of(edition_id).flat_map(((copy_id, _)) => @candidates_in(copy_id))
+  claim every candidate: Candidate { result.has(candidate) == @offers(edition_id, candidate) }
+
+  copies = @copies_of(edition_id)
+  var found = List<Candidate>()
+  for at, (copy_id, _) in copies {
+    invariant every candidate: Candidate {
+      found.has(candidate)
+        == (@holds(candidate) and any i in 0..at { copies[i].0 == candidate.copy_id })
+    }
+
+    found.append(@candidates_in(copy_id))
+  }
+
+  found
 }
 
 fn State.candidates_in(self, id: Str) -> List<Candidate> {
+  claim every candidate: Candidate {
+    result.has(candidate) == (candidate.copy_id == id and @holds(candidate))
+  }
+
   @scans.all().under(id).to_list().map((((copy_id, scan_id), scan)) => {
     Candidate { copy_id, scan_id, place: scan.place, legibility: scan.legibility }
   })
