@@ -107,3 +107,18 @@ test "only its volunteer or a librarian relabels or removes a scan" with scenari
     expect bo.get("{path}/image").status() == 404 and ann.delete(path).status() == 404
   })
 }
+
+test "a download that meets a removal gets the whole image or 404" with scenarios {
+  with_server(() => {
+    head = log_in("head")
+    temple = add_copy(head, add_edition(head, "Derge", 2), "Temple")
+    url = post_scan(head, temple, "1 front legible").text_at("url")
+    (image, removed) = simulate(
+      only: [],
+      () => tasks.all(() => anonymous().get(url), () => head.delete(url.trim_suffix("/image"))),
+    )
+
+    expect removed.status() == 204
+    expect image.status() == 404 or image.bytes() == picture("{temple} 1 front legible")
+  })
+}
