@@ -23,8 +23,13 @@ fn add_routes(edit router: http.Router<Text>) {
   editions.add_routes(edit router)
   copies.add_routes(edit router)
   scans.add_routes(edit router)
-  readings.add_routes(edit router)
-  rescans.add_routes(edit router)
+
+  // These look at all of an edition's scans, which can take longer than a request usually may.
+  router.with(http.Options { slow: :cut }, group => {
+    readings.add_routes(edit group)
+    rescans.add_routes(edit group)
+  })
+
   router.health("/healthz", () => true)
 }
 
