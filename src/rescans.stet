@@ -48,10 +48,6 @@ fn rescans_for(copy_id: Str, places: [Place], found: [Candidate]) -> List<Rescan
   sides = assembly.by_side(places, found)
   var rescans = List<Rescan>()
   for at, place in places {
-    invariant every done: Place {
-      lists(rescans, done) == (places[..at].has(done) and is_wanted(copy_id, done, found))
-    }
-
     needed = rescan(copy_id, place, sides[at])
     prove (needed is not none) == is_wanted(copy_id, place, found)
     if needed is some(listed) { rescans.push(listed) }

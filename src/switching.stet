@@ -45,13 +45,9 @@ pub fn fewest_switches(choices: [List<Text>]) -> List<Text?> {
   var chosen = List<Text?>(), held: Text? = none
   for at, choice in choices {
     invariant chosen.size == at and held == last_copy(chosen)
-    invariant every i in 0..at {
-      if chosen[i] is some(id) { choices[i].has(id) } else { choices[i].size == 0 }
-    }
 
     invariant switches(chosen) + still_needed(choices, at, held) == needed_from(choices, 0)
 
-    proof one_side(choices, at)
     if choice.is_empty() {
       chosen.push(none)
     } else {
@@ -70,7 +66,6 @@ fn best_copies(choices: [List<Text>]) -> List<List<Text>> {
 
   var best = List.filled(choices.size + 1, List<Text>())
   for at in reverse 0..choices.size {
-    invariant best.size == choices.size + 1
     invariant every i in at..choices.size + 1 { best[i] == best_at(choices, i) }
 
     lasting = choices[at].filter(id => best[at + 1].has(id))

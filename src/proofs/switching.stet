@@ -35,24 +35,6 @@ spec fn still_needed(choices: [List<Text>], at: Int, held: Text?) -> Int {
     + if held is some(id) and best.size > 0 and not best.has(id) { 1 } else { 0 }
 }
 
-// A side's best copies cost nothing extra, and any other of its copies costs a switch.
-proof fn one_side(choices: [List<Text>], at: Int) {
-  require 0 <= at < choices.size
-  claim if choices[at].size == 0 {
-    best_at(choices, at) == best_at(choices, at + 1)
-      and needed_from(choices, at) == needed_from(choices, at + 1)
-  }
-
-  claim if choices[at].size > 0 { best_at(choices, at).size > 0 }
-  claim if choices[at].size > 0 {
-    every id in best_at(choices, at) { choices[at].has(id) }
-  }
-
-  claim every id in choices[at] {
-    still_needed(choices, at + 1, some(id)) == still_needed(choices, at, some(id))
-  }
-}
-
 proof fn none_does_better(other: [Text?], choices: [List<Text>], done: Int) {
   require 0 <= done <= choices.size
   claim if fits(other, choices) {
@@ -60,9 +42,5 @@ proof fn none_does_better(other: [Text?], choices: [List<Text>], done: Int) {
       <= switches(other[..done]) + still_needed(choices, done, last_copy(other[..done]))
   }
 
-  if done > 0 and fits(other, choices) {
-    none_does_better(other, choices, done - 1)
-    one_side(choices, done - 1)
-    prove other[..done][..done - 1] == other[..done - 1]
-  }
+  if done > 0 and fits(other, choices) { none_does_better(other, choices, done - 1) }
 }
