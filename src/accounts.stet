@@ -37,7 +37,8 @@ data Appointment is Json { name: Text, role: Role }
 fn set_role(caller: Librarian, request: Request, appointment: Appointment) -> Response {
   permission = members.as_staff(caller)
   database.write(request, caller, (_, tx) => {
-    member = error.found(tx.members.by_name(appointment.name))
+    // The server sends no mail, so a name that looks like an address is never confirmed.
+    member = error.found(tx.members.any_by_name(appointment.name))
     members.set_role(edit tx, member.id, appointment.role.rank, permission, database)
     http.empty(204)
   })

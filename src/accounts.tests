@@ -16,3 +16,10 @@ test "a librarian appoints and dismisses only those whom they outrank" with scen
     expect appoint(ann, "bo", "reader").status() == 403
   })
 }
+
+test "someone whose name is an email address can be appointed" with scenarios {
+  with_server(() => {
+    _ = sign_up("ann@example.com")
+    expect appoint(log_in("head"), "ann@example.com", "volunteer").status() == 204
+  })
+}
