@@ -14,3 +14,19 @@
 5. A reading switches copies as seldom as possible.
 6. A side is on a copy's rescan list exactly when that copy has no legible scan of it.
 7. A scan that was accepted is never lost or altered, unless its volunteer or a librarian removes it or corrects its label.
+
+## Other rules
+- Numbering belongs to the blocks, so all of an edition's copies share it. Every leaf has two sides, so a blank side is scanned like any other.
+- A scan of a leaf that bears several numbers may be labeled with any one of them.
+- A scan whose label matches no leaf is kept, with `is_placed` false. It's in no reading, and is listed under its copy's `unplaced_scans` until the label or the numbering is corrected.
+- Of one copy's equally legible scans of a side, the newest is used. A newer illegible scan never displaces a legible one.
+- A switch is a side from another copy than the scan before it. A gap neither makes nor hides one.
+- Legibility comes before switches. Where every scan of a side is illegible, a copy's reading uses its own if it has one.
+- The main copy of an edition's reading is the one that supplies the most sides, or on a tie the one that comes first.
+- A librarian can move a copy to another edition, and its scans go with it.
+- A `PATCH` replaces a list whole, so it has to repeat the irregular leaves that are already recorded.
+- A copy can be deleted only once it has no scans, and an edition only once it has no copies.
+- A librarian can change the role only of someone whom they outrank. The head librarian outranks other librarians.
+- An account's name proves nothing, even if it's an email address, so a librarian should ask a volunteer which name they signed up with.
+- A picture is stored and sent as it was uploaded, with any location that the camera recorded. Only its first bytes are checked, and TIFF isn't accepted.
+- Limits: leaf numbers up to 2,000, 500 irregular leaves and 30 copies in an edition, 10,000 scans in a copy, 100 MB in a scan, and 500 characters in a name.

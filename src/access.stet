@@ -13,6 +13,7 @@ pub table Role | rank: Int {
 // The account that the server starts with outranks other librarians, so that it can dismiss them.
 pub const head_librarian_rank = 3
 
+// Anyone of at least a volunteer's rank.
 pub type Volunteer = verbs.HasRole<Text, 1>
 
 // main sets the server's staff role to a librarian's.

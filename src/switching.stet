@@ -45,7 +45,6 @@ pub fn fewest_switches(choices: [List<Text>]) -> List<Text?> {
   var chosen = List<Text?>(), held: Text? = none
   for at, choice in choices {
     invariant chosen.size == at and held == last_copy(chosen)
-
     invariant switches(chosen) + still_needed(choices, at, held) == needed_from(choices, 0)
 
     if choice.is_empty() {
