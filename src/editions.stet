@@ -89,6 +89,9 @@ fn view(id: Str, edition: Edition) -> EditionView {
 }
 
 fn checked(fields: EditionFields) -> Edition {
+  claim succeeds == fields.numbering.is_sound()
+  claim if succeeds { result.numbering == fields.numbering }
+
   if fields.numbering.problem() is some(problem) { fail refusal(problem) }
   Edition { title: fields.title, blocks: fields.blocks, numbering: fields.numbering }
 }

@@ -49,6 +49,9 @@ fn digits(text: Str) -> Int? { Int.of(try text.to_u64()) }
 
 // Whether this is the leaf of that number. An inserted leaf has no number of its own.
 pub fn Leaf.bears(self, number: Int) -> Bool {
+  // The numbering's code and its claims both call this, so they'd share a mistake in it.
+  claim result == (Number.of(number) is some(label) and @answers_to(:plain(label)))
+
   match self {
     :plain(own) => own == number
     :joined(span) => span.first <= number <= span.last

@@ -30,9 +30,21 @@ pub spec fn Numbering.is_consistent(self) -> Bool {
     }
 }
 
+// It's consistent and runs forward, and each inserted leaf has a place to go: at either end or
+// between two leaves, but not between two numbers that are on one leaf.
+pub spec fn Numbering.is_sound(self) -> Bool {
+  @first_leaf <= @last_leaf and @is_consistent() and every leaf in @irregular_leaves {
+    if leaf is :inserted(after, _) {
+      @first_leaf - 1 <= after <= @last_leaf and every other in @irregular_leaves {
+        if other is :joined(span) { after < span.first or span.last <= after }
+      }
+    }
+  }
+}
+
 // Returns what's wrong with a numbering that contradicts itself.
 pub fn Numbering.problem(self) -> Problem? {
-  claim if result is none { @is_consistent() }
+  claim (result is none) == @is_sound()
 
   if @first_leaf > @last_leaf { return :backward }
   for number in 1..max_number + 1 {
