@@ -77,7 +77,24 @@ pub fn Leaf.labels(self) -> List<Leaf> {
   labels
 }
 
-// Leaves are read in the order of these.
+// Whether this leaf is read before `later`, going by what their labels mean. The claims use this
+// and not `position`, so that a mistake in that can't change both the order and its claim.
+pub spec fn Leaf.precedes(self, later: Leaf) -> Bool {
+  match (self, later) {
+    (:plain(number), :plain(next)) => number < next
+    (:plain(number), :joined(next)) => number < next.first
+    (:plain(number), :inserted(after, _)) => number <= after
+    (:joined(span), :plain(next)) => span.last < next
+    (:joined(span), :joined(next)) => span.last < next.first
+    (:joined(span), :inserted(after, _)) => span.last <= after
+    (:inserted(after, _), :plain(next)) => after < next
+    (:inserted(after, _), :joined(next)) => after < next.first
+    (:inserted(after, ordinal), :inserted(next_after, next_ordinal)) =>
+      after < next_after or (after == next_after and ordinal < next_ordinal)
+  }
+}
+
+// Leaves are sorted by these.
 pub fn Leaf.position(self) -> Int {
   match self {
     :plain(number) => number * 1000

@@ -1,5 +1,7 @@
 // Which leaves an edition has, and their order. The numbers are carved in the blocks, so they're
 // the same in every copy.
+part proofs/numbering
+
 import json { Json }
 import ./leaf { Leaf, Number, Place, max_number }
 
@@ -73,9 +75,15 @@ fn Numbering.has_room_after(self, number: Int) -> Bool {
     and not @irregular_leaves.any(leaf => leaf.bears(number) and leaf.bears(number + 1))
 }
 
+pub spec fn are_in_order(leaves: [Leaf]) -> Bool {
+  every later in 0..leaves.size {
+    every earlier in 0..later { leaves[earlier].precedes(leaves[later]) }
+  }
+}
+
 // Returns the leaves in reading order.
 pub fn Numbering.leaves(self) -> List<Leaf> {
-  claim every at in 1..result.size { result[at - 1].position() <= result[at].position() }
+  claim if @is_sound() { are_in_order(result) }
 
   // Each number is on exactly one leaf, unless it's skipped or out of range.
   claim if @is_consistent() {
@@ -112,7 +120,9 @@ pub fn Numbering.leaves(self) -> List<Leaf> {
   }
 
   proof none_repeats(self, leaves)
-  leaves.sorted_by(leaf => leaf.position())
+  sorted = leaves.sorted_by(leaf => leaf.position())
+  prove if @is_sound() { are_in_order(sorted) } by { positions_give_the_order(self, sorted) }
+  sorted
 }
 
 // Whether a label names one of the leaves. Every upload asks, so this doesn't list them all.
@@ -136,33 +146,4 @@ pub fn Numbering.places(self) -> List<Place> {
   }
 
   places
-}
-
-// A leaf that came twice would have its number twice, or else be recorded twice.
-proof fn none_repeats(numbering: Numbering, leaves: [Leaf]) {
-  require if numbering.is_consistent() {
-    every n in 1..max_number + 1 { leaves.count(leaf => leaf.bears(n)) <= 1 }
-  }
-
-  require every leaf: Leaf {
-    if leaf is :inserted(_, _) {
-      leaves.count(other => other == leaf)
-        == numbering.irregular_leaves.count(other => other == leaf)
-    }
-  }
-
-  claim every leaf: Leaf {
-    if numbering.is_consistent() { leaves.count(other => other == leaf) <= 1 }
-  } by {
-    match leaf {
-      :plain(number) => at_most_its_number(leaves, leaf, number)
-      :joined(span) => at_most_its_number(leaves, leaf, span.first)
-      :inserted(_, _) => {}
-    }
-  }
-}
-
-proof fn at_most_its_number(leaves: [Leaf], leaf: Leaf, number: Number) {
-  require leaf.bears(number)
-  claim leaves.count(other => other == leaf) <= leaves.count(other => other.bears(number))
 }
