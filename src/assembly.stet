@@ -20,9 +20,7 @@ pub fn Source.scan(self) -> Candidate? {
   }
 }
 
-pub spec fn Candidate.shows(self, place: Place) -> Bool {
-  @place.side == place.side and place.leaf.answers_to(@place.leaf)
-}
+pub spec fn Candidate.shows(self, place: Place) -> Bool { place.answers_to(@place) }
 
 // Legibility comes first, and then being from the favored copy.
 pub spec fn Candidate.beats(self, other: Candidate, favored: Text?) -> Bool {

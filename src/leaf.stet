@@ -66,6 +66,10 @@ pub spec fn Leaf.answers_to(self, label: Leaf) -> Bool {
     or (self is :joined(span) and label is :plain(number) and span.first <= number <= span.last)
 }
 
+pub spec fn Place.answers_to(self, label: Place) -> Bool {
+  @side == label.side and @leaf.answers_to(label.leaf)
+}
+
 pub fn Leaf.labels(self) -> List<Leaf> {
   claim every label: Leaf { result.has(label) == @answers_to(label) }
 

@@ -127,8 +127,15 @@ pub fn Numbering.leaves(self) -> List<Leaf> {
 
 // Whether a label names one of the leaves. Every upload asks, so this doesn't list them all.
 pub fn Numbering.has_leaf(self, label: Leaf) -> Bool {
+  claim if @is_sound() {
+    result == any leaf in @leaves() { leaf.answers_to(label) }
+  }
+
   :plain(number) = label else return @irregular_leaves.has(label)
-  @first_leaf <= number <= @last_leaf and not @skipped_numbers.has(number)
+  is_used = @first_leaf <= number <= @last_leaf and not @skipped_numbers.has(number)
+  prove if @is_sound() { @leaves().count(leaf => leaf.bears(number)) == Int(is_used) }
+  prove every leaf in @leaves() { leaf.answers_to(label) == leaf.bears(number) }
+  is_used
 }
 
 // Returns the expected sides in reading order.

@@ -46,6 +46,15 @@ fn numbering_of(state: State, copy_id: Str) -> Numbering {
 }
 
 fn view(copy_id: Str, id: Str, scan: Scan, numbering: Numbering) -> ScanView {
+  claim result.id == id and result.url == image_url(copy_id, id)
+  claim result.leaf == scan.place.leaf and result.side == scan.place.side
+  claim result.legibility == scan.legibility
+
+  // It's called placed exactly when a reading has a side that it could fill.
+  claim if numbering.is_sound() {
+    result.is_placed == any place in numbering.places() { place.answers_to(scan.place) }
+  }
+
   ScanView {
     id,
     leaf: scan.place.leaf,
@@ -58,6 +67,15 @@ fn view(copy_id: Str, id: Str, scan: Scan, numbering: Numbering) -> ScanView {
 
 // Returns a copy's scans, oldest first.
 pub fn views_of(state: State, copy_id: Str) -> List<ScanView> {
+  claim succeeds == (state.copies.row(copy_id) is not none)
+  claim if succeeds and state.numbering_at(copy_id) is some(numbering) {
+    every listed: ScanView {
+      result.has(listed)
+        == (state.scans.row((copy_id, listed.id)) is some(scan)
+          and listed == view(copy_id, listed.id, scan, numbering))
+    }
+  }
+
   numbering = numbering_of(state, copy_id)
   rows = state.scans.all().under(copy_id).to_list()
   rows.map((((_, id), scan)) => view(copy_id, id, scan, numbering))

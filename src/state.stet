@@ -64,6 +64,12 @@ pub fn State.edition_of(self, printing: Printing) -> Edition {
   @editions.get(printing.edition_id) else panic("every copy has an edition")
 }
 
+// The numbering of the edition that a copy belongs to.
+pub spec fn State.numbering_at(self, copy_id: Str) -> Numbering? {
+  printing = try @copies.row(copy_id)
+  @editions.row(printing.edition_id)?.numbering
+}
+
 // Whether this describes a stored scan, of a copy that was printed from this edition's blocks.
 pub spec fn State.offers(self, edition_id: Str, candidate: Candidate) -> Bool {
   @copies.row(candidate.copy_id) is some(printing)
