@@ -43,6 +43,17 @@ pub spec fn switches_in(chosen: [Candidate?]) -> Int {
   switching.switches(chosen.map(scan => scan?.copy_id))
 }
 
+// A substitute is never passed off as the main copy's, nor the other way around.
+pub spec fn Reading.marks_substitutes(self) -> Bool {
+  every entry in @entries {
+    match entry.source {
+      :gap => true
+      :main(scan) => @main_copy_id == some(scan.copy_id)
+      :substitute(scan) => @main_copy_id != some(scan.copy_id)
+    }
+  }
+}
+
 pub fn Reading.scans(self) -> List<Candidate?> { @entries.map(entry => entry.source.scan()) }
 
 // Returns an entry for each of `places`. The `favored` copy gives way only to a more legible scan.
@@ -53,13 +64,8 @@ pub fn assemble(places: [Place], scans: [Candidate], favored: Text?) -> Reading 
     entry.place == places[at] and may_fill(entry.source.scan(), entry.place, scans, favored)
   }
 
-  // A substitute is never passed off as the main copy's, nor the other way around.
   claim favored is none or result.main_copy_id == favored
-  claim every entry in result.entries {
-    if entry.source.scan() is some(scan) {
-      (entry.source is :substitute(_)) == (result.main_copy_id != some(scan.copy_id))
-    }
-  }
+  claim result.marks_substitutes()
 
   // No other way of filling the sides switches less often.
   claim every other: List<Candidate?> {

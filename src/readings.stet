@@ -3,8 +3,8 @@ import error
 import json { Json }
 import server/http { Anyone, Request }
 import server/verbs { Verbs }
-import ./assembly { Candidate, Entry, Reading }
-import ./leaf { Leaf, Legibility, Side }
+import ./assembly { Candidate, Entry, Reading, switches_in }
+import ./leaf { Leaf, Legibility, Place, Side }
 import ./scans
 import ./state { database, State }
 
@@ -16,25 +16,60 @@ pub fn add_routes(edit router: http.Router<Text>) {
 fn read_copy(_: Anyone, request: Request, id: Str) -> ReadingView {
   database.read(request, state => {
     edition_id = error.found(state.copies.get(id)).edition_id
-    view(state, reading_of(state, edition_id, id))
+    view(state, reading_of(state, Wanted { edition_id, favored: id }))
   })
 }
 
 fn read_edition(_: Anyone, request: Request, id: Str) -> ReadingView {
-  database.read(request, state => view(state, reading_of(state, id, none)))
+  database.read(request, state => view(state, reading_of(state, Wanted {
+    edition_id: id,
+    favored: none,
+  })))
 }
 
-fn reading_of(state: State, edition_id: Str, favored: Text?) -> Reading {
-  claim succeeds == (state.editions.row(edition_id) is not none)
-  claim if succeeds and state.editions.row(edition_id) is some(edition) {
-    result.entries.map(entry => entry.place) == edition.numbering.places()
+// What was asked for: an edition's reading, or that of the `favored` one of its copies.
+data Wanted { edition_id: Text, favored: Text? }
+
+// Whether a side may be filled this way: by a stored scan of it from the same blocks that no other
+// beats, or else by a gap.
+spec fn Wanted.allows(self, state: State, place: Place, chosen: Candidate?) -> Bool {
+  if chosen is some(scan) {
+    state.offers(@edition_id, scan) and scan.shows(place) and every rival: Candidate {
+      not (state.offers(@edition_id, rival) and rival.shows(place) and rival.beats(scan, @favored))
+    }
+  } else {
+    every scan: Candidate { not (state.offers(@edition_id, scan) and scan.shows(place)) }
+  }
+}
+
+// Whether `chosen` fills each of `places` in a way that's allowed.
+spec fn Wanted.allows_all(self, state: State, places: [Place], chosen: [Candidate?]) -> Bool {
+  chosen.size == places.size and every at, place in places { @allows(state, place, chosen[at]) }
+}
+
+// Rules 1 to 5 in NOTES.md, said of the stored rows. `places` are the expected sides.
+spec fn Wanted.is_met_by(self, state: State, places: [Place], reading: Reading) -> Bool {
+  chosen = reading.entries.map(entry => entry.source.scan())
+  reading.entries.map(entry => entry.place) == places
+    and @allows_all(state, places, chosen)
+    and (@favored is none or reading.main_copy_id == @favored)
+    and reading.marks_substitutes()
+    and every other: List<Candidate?> {
+      if @allows_all(state, places, other) { switches_in(chosen) <= switches_in(other) }
+    }
+}
+
+fn reading_of(state: State, wanted: Wanted) -> Reading {
+  claim succeeds == (state.editions.row(wanted.edition_id) is not none)
+  claim if succeeds and state.editions.row(wanted.edition_id) is some(edition) {
+    wanted.is_met_by(state, edition.numbering.places(), result)
   }
 
   // Every scan is of the right side, and from a copy that was printed from the same blocks.
   claim if succeeds {
     every entry in result.entries {
       if entry.source.scan() is some(scan) {
-        state.offers(edition_id, scan) and scan.shows(entry.place)
+        state.offers(wanted.edition_id, scan) and scan.shows(entry.place)
       }
     }
   }
@@ -44,7 +79,7 @@ fn reading_of(state: State, edition_id: Str, favored: Text?) -> Reading {
   claim if succeeds {
     every entry in result.entries {
       every stored: Candidate {
-        if state.offers(edition_id, stored) and stored.shows(entry.place) {
+        if state.offers(wanted.edition_id, stored) and stored.shows(entry.place) {
           entry.source.scan() is some(scan)
             and (scan.legibility is :legible or stored.legibility is :illegible)
         }
@@ -52,6 +87,21 @@ fn reading_of(state: State, edition_id: Str, favored: Text?) -> Reading {
     }
   }
 
+  // A side that the favored copy has legibly is never replaced.
+  claim if succeeds {
+    every entry in result.entries {
+      every own: Candidate {
+        if wanted.favored == some(own.copy_id)
+            and state.offers(wanted.edition_id, own)
+            and own.shows(entry.place)
+            and own.legibility is :legible {
+          entry.source is :main(scan) and scan.copy_id == own.copy_id
+        }
+      }
+    }
+  }
+
+  Wanted { edition_id, favored } = wanted
   edition = error.found(state.editions.get(edition_id))
   assembly.assemble(edition.numbering.places(), state.candidates(edition_id), favored)
 }
