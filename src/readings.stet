@@ -6,6 +6,7 @@ import server/verbs { Verbs }
 import ./assembly { Candidate, Entry, Reading, switches_in }
 import ./leaf { Leaf, Legibility, Place, Side }
 import ./scans
+import ./switching
 import ./state { database, State }
 
 pub fn add_routes(edit router: http.Router<Text>) {
@@ -14,17 +15,46 @@ pub fn add_routes(edit router: http.Router<Text>) {
 }
 
 fn read_copy(_: Anyone, request: Request, id: Str) -> ReadingView {
-  database.read(request, state => {
-    edition_id = error.found(state.copies.get(id)).edition_id
-    view(state, reading_of(state, Wanted { edition_id, favored: id }))
-  })
+  database.read(request, state => copy_reading(state, id))
 }
 
 fn read_edition(_: Anyone, request: Request, id: Str) -> ReadingView {
-  database.read(request, state => view(state, reading_of(state, Wanted {
-    edition_id: id,
-    favored: none,
-  })))
+  database.read(request, state => edition_reading(state, id))
+}
+
+fn copy_reading(state: State, id: Str) -> ReadingView {
+  claim succeeds == (state.numbering_at(id) is not none)
+  claim if succeeds
+      and state.copies.row(id) is some(printing)
+      and state.numbering_at(id) is some(numbering) {
+    any reading: Reading {
+      result.presents(state, reading)
+        and Wanted { edition_id: printing.edition_id, favored: id }.is_met_by(
+          state,
+          numbering.places(),
+          reading,
+        )
+    }
+  }
+
+  edition_id = error.found(state.copies.get(id)).edition_id
+  view(state, reading_of(state, Wanted { edition_id, favored: id }))
+}
+
+fn edition_reading(state: State, id: Str) -> ReadingView {
+  claim succeeds == (state.editions.row(id) is not none)
+  claim if succeeds and state.editions.row(id) is some(edition) {
+    any reading: Reading {
+      result.presents(state, reading)
+        and Wanted { edition_id: id, favored: none }.is_met_by(
+          state,
+          edition.numbering.places(),
+          reading,
+        )
+    }
+  }
+
+  view(state, reading_of(state, Wanted { edition_id: id, favored: none }))
 }
 
 // What was asked for: an edition's reading, or that of the `favored` one of its copies.
@@ -120,7 +150,42 @@ type SourceView = main | substitute | gap
 data SideView { leaf: Leaf, side: Side, source: SourceView, scan: Download? }
 data Download { from_copy: CopyView, legibility: Legibility, url: Text, file_name: Text }
 
+// Whether this tells a reader just what's in `reading`, and its totals are those of its own sides.
+spec fn ReadingView.presents(self, state: State, reading: Reading) -> Bool {
+  @sides.size == reading.entries.size
+    and (every at, entry in reading.entries { @sides[at].presents(state, entry) })
+    and @main_copy?.id == reading.main_copy_id
+    and (if @main_copy is some(main) { main.is_stored(state) })
+    and @switches == switching.switches(@sides.map(side => side.scan?.from_copy.id))
+    and @substitutes == @sides.count(side => side.source is :substitute)
+    and @illegible == @sides.count(side => side.scan?.legibility == some(:illegible))
+    and @gaps == @sides.count(side => side.source is :gap)
+}
+
+spec fn SideView.presents(self, state: State, entry: Entry) -> Bool {
+  @leaf == entry.place.leaf and @side == entry.place.side and match (entry.source, @source, @scan) {
+    (:gap, :gap, none) => true
+    (:main(chosen), :main, some(download)) => download.presents(state, chosen)
+    (:substitute(chosen), :substitute, some(download)) => download.presents(state, chosen)
+      and download.file_name.contains("_substitute-from-{chosen.copy_id}")
+    else => false
+  }
+}
+
+spec fn Download.presents(self, state: State, chosen: Candidate) -> Bool {
+  @from_copy.id == chosen.copy_id
+    and @from_copy.is_stored(state)
+    and @legibility == chosen.legibility
+    and @url == "/copies/{chosen.copy_id}/scans/{chosen.scan_id}/image"
+}
+
+spec fn CopyView.is_stored(self, state: State) -> Bool {
+  state.copies.row(@id) is some(printing) and printing.name == @name
+}
+
 fn view(state: State, reading: Reading) -> ReadingView {
+  claim result.presents(state, reading)
+
   entries = reading.entries
   ReadingView {
     main_copy: reading.main_copy_id.map(id => copy_view(state, id)),
@@ -138,10 +203,7 @@ fn copy_view(state: State, id: Str) -> CopyView {
 }
 
 fn side_view(state: State, number: Int, entry: Entry) -> SideView {
-  claim result.leaf == entry.place.leaf and result.side == entry.place.side
-  claim (result.source is :substitute) == (entry.source is :substitute(_))
-  claim (result.source is :gap) == (entry.source is :gap)
-  claim result.scan?.from_copy.id == entry.source.scan()?.copy_id
+  claim result.presents(state, entry)
 
   source: SourceView = match entry.source {
     :gap => :gap
@@ -161,6 +223,8 @@ fn side_view(state: State, number: Int, entry: Entry) -> SideView {
 
 // These sort in reading order, and still identify a substitute once it's been saved.
 fn file_name(state: State, number: Int, entry: Entry, chosen: Candidate) -> Text {
+  claim if entry.source is :substitute(_) { result.contains("_substitute-from-{chosen.copy_id}") }
+
   scan =
     state.scans.get((chosen.copy_id, chosen.scan_id)) else panic("a candidate is a stored scan")
   var name = "{number.zero_pad(4)}_{entry.place.leaf}_{entry.place.side.name}"
