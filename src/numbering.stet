@@ -83,6 +83,8 @@ pub spec fn are_in_order(leaves: [Leaf]) -> Bool {
 
 // Returns the leaves in reading order.
 pub fn Numbering.leaves(self) -> List<Leaf> {
+  claim never panics
+  claim result.size <= @irregular_leaves.size + max_number
   claim if @is_sound() { are_in_order(result) }
 
   // Each number is on exactly one leaf, unless it's skipped or out of range.
@@ -110,6 +112,7 @@ pub fn Numbering.leaves(self) -> List<Leaf> {
 
   var leaves: List<Leaf> = copy @irregular_leaves
   for number in @first_leaf..@last_leaf + 1 {
+    invariant leaves.size <= @irregular_leaves.size + number - 1
     invariant every n in 1..max_number + 1 {
       leaves.count(leaf => leaf.bears(n))
         == @irregular_leaves.count(leaf => leaf.bears(n))
@@ -138,8 +141,14 @@ pub fn Numbering.has_leaf(self, label: Leaf) -> Bool {
   is_used
 }
 
+// Whether a reading has a side that a scan with this label could fill.
+pub spec fn Numbering.expects(self, label: Place) -> Bool {
+  any place in @places() { place.answers_to(label) }
+}
+
 // Returns the expected sides in reading order.
 pub fn Numbering.places(self) -> List<Place> {
+  claim never panics
   claim result.size == 2 * @leaves().size
   claim every at, leaf in @leaves() {
     result[2 * at] == Place { leaf, side: :front }
@@ -147,7 +156,9 @@ pub fn Numbering.places(self) -> List<Place> {
   }
 
   var places = List<Place>()
-  for leaf in @leaves() {
+  for at, leaf in @leaves() {
+    invariant places.size == 2 * at
+
     places.push(Place { leaf, side: :front })
     places.push(Place { leaf, side: :back })
   }

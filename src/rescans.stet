@@ -6,7 +6,7 @@ import server/verbs { Verbs }
 import ./assembly { Candidate }
 import ./leaf { Leaf, Place, Side }
 import ./scans { ScanView }
-import ./state { database }
+import ./state { database, State }
 
 pub fn add_routes(edit router: http.Router<Text>) { router.read("GET /copies/:id/rescans", list) }
 
@@ -19,18 +19,54 @@ data Rescan { leaf: Leaf, side: Side, reason: Reason, is_urgent: Bool }
 data RescanList is Json { rescans: List<Rescan>, unplaced_scans: List<ScanView> }
 
 fn list(_: Anyone, request: Request, id: Str) -> RescanList {
-  database.read(request, state => {
-    printing = error.found(state.copies.get(id))
-    places = state.edition_of(printing).numbering.places()
-    RescanList {
-      rescans: rescans_for(id, places, state.candidates(printing.edition_id)),
-      unplaced_scans: scans.views_of(state, id).filter(scan => not scan.is_placed),
-    }
-  })
+  database.read(request, state => rescan_list(state, id))
 }
 
-spec fn lists(rescans: [Rescan], place: Place) -> Bool {
-  any listed in rescans { listed.leaf == place.leaf and listed.side == place.side }
+spec fn Rescan.place(self) -> Place { Place { leaf: @leaf, side: @side } }
+
+// Whether no legible scan of this side is stored for the copy.
+spec fn lacks(state: State, copy_id: Str, place: Place) -> Bool {
+  every scan: Candidate {
+    not (scan.copy_id == copy_id
+      and state.holds(scan)
+      and scan.shows(place)
+      and scan.legibility is :legible)
+  }
+}
+
+fn rescan_list(state: State, id: Str) -> RescanList {
+  claim succeeds == (state.copies.row(id) is not none)
+
+  // It has the sides that the copy lacks and no others, once each and in reading order.
+  claim if succeeds and state.numbering_at(id) is some(numbering) {
+    result.rescans.map(listed => listed.place())
+      == numbering.places().filter(place => lacks(state, id, place))
+  }
+
+  // A side is missing if the copy has no scan of it, and urgent if no copy from the same blocks has
+  // a legible one.
+  claim if succeeds and state.copies.row(id) is some(printing) {
+    every listed in result.rescans {
+      (listed.reason is :illegible) == (any scan: Candidate {
+        scan.copy_id == id and state.holds(scan) and scan.shows(listed.place())
+      })
+        and listed.is_urgent == every scan: Candidate {
+          not (state.offers(printing.edition_id, scan)
+            and scan.shows(listed.place())
+            and scan.legibility is :legible)
+        }
+    }
+  }
+
+  claim if succeeds { scans.are_the_unplaced(result.unplaced_scans, state, id) }
+
+  printing = error.found(state.copies.get(id))
+  places = state.edition_of(printing).numbering.places()
+  found = state.candidates(printing.edition_id)
+  prove every place in places { is_wanted(id, place, found) == lacks(state, id, place) }
+  prove places.filter(place => is_wanted(id, place, found))
+    == places.filter(place => lacks(state, id, place))
+  RescanList { rescans: rescans_for(id, places, found), unplaced_scans: scans.unplaced(state, id) }
 }
 
 // Whether the copy has no legible scan of this side.
@@ -40,16 +76,27 @@ spec fn is_wanted(copy_id: Str, place: Place, found: [Candidate]) -> Bool {
   }
 }
 
+spec fn Rescan.is_explained_by(self, copy_id: Str, found: [Candidate]) -> Bool {
+  (@reason is :illegible)
+      == (any scan in found { scan.copy_id == copy_id and scan.shows(@place()) })
+    and @is_urgent
+      == every scan in found { not (scan.shows(@place()) and scan.legibility is :legible) }
+}
+
 fn rescans_for(copy_id: Str, places: [Place], found: [Candidate]) -> List<Rescan> {
-  claim every place: Place {
-    lists(result, place) == (places.has(place) and is_wanted(copy_id, place, found))
-  }
+  claim result.map(listed => listed.place())
+    == places.filter(place => is_wanted(copy_id, place, found))
+  claim every listed in result { listed.is_explained_by(copy_id, found) }
 
   sides = assembly.by_side(places, found)
   var rescans = List<Rescan>()
   for at, place in places {
+    invariant rescans.map(listed => listed.place())
+      == places[..at].filter(it => is_wanted(copy_id, it, found))
+
     needed = rescan(copy_id, place, sides[at])
     prove (needed is not none) == is_wanted(copy_id, place, found)
+    prove if needed is some(listed) { listed.is_explained_by(copy_id, found) }
     if needed is some(listed) { rescans.push(listed) }
   }
 

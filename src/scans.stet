@@ -45,15 +45,16 @@ fn numbering_of(state: State, copy_id: Str) -> Numbering {
   state.edition_of(error.found(state.copies.get(copy_id))).numbering
 }
 
-fn view(copy_id: Str, id: Str, scan: Scan, numbering: Numbering) -> ScanView {
-  claim result.id == id and result.url == image_url(copy_id, id)
-  claim result.leaf == scan.place.leaf and result.side == scan.place.side
-  claim result.legibility == scan.legibility
+spec fn ScanView.describes(self, copy_id: Str, scan: Scan, numbering: Numbering) -> Bool {
+  @leaf == scan.place.leaf
+    and @side == scan.place.side
+    and @legibility == scan.legibility
+    and @url == "/copies/{copy_id}/scans/{@id}/image"
+    and if numbering.is_sound() { @is_placed == numbering.expects(scan.place) }
+}
 
-  // It's called placed exactly when a reading has a side that it could fill.
-  claim if numbering.is_sound() {
-    result.is_placed == any place in numbering.places() { place.answers_to(scan.place) }
-  }
+fn view(copy_id: Str, id: Str, scan: Scan, numbering: Numbering) -> ScanView {
+  claim result.id == id and result.describes(copy_id, scan, numbering)
 
   ScanView {
     id,
@@ -69,16 +70,40 @@ fn view(copy_id: Str, id: Str, scan: Scan, numbering: Numbering) -> ScanView {
 pub fn views_of(state: State, copy_id: Str) -> List<ScanView> {
   claim succeeds == (state.copies.row(copy_id) is not none)
   claim if succeeds and state.numbering_at(copy_id) is some(numbering) {
-    every listed: ScanView {
-      result.has(listed)
-        == (state.scans.row((copy_id, listed.id)) is some(scan)
-          and listed == view(copy_id, listed.id, scan, numbering))
+    every listed in result {
+      state.scans.row((copy_id, listed.id)) is some(scan)
+        and listed.describes(copy_id, scan, numbering)
+    }
+  }
+
+  claim if succeeds {
+    every id: Text {
+      if state.scans.row((copy_id, id)) is not none {
+        any listed in result { listed.id == id }
+      }
     }
   }
 
   numbering = numbering_of(state, copy_id)
   rows = state.scans.all().under(copy_id).to_list()
   rows.map((((_, id), scan)) => view(copy_id, id, scan, numbering))
+}
+
+// Whether these are just the copy's scans that no reading has a side for.
+pub spec fn are_the_unplaced(views: [ScanView], state: State, copy_id: Str) -> Bool {
+  if state.numbering_at(copy_id) is some(numbering) and numbering.is_sound() {
+    every id: Text {
+      (any listed in views { listed.id == id })
+        == (state.scans.row((copy_id, id)) is some(scan) and not numbering.expects(scan.place))
+    }
+  }
+}
+
+pub fn unplaced(state: State, copy_id: Str) -> List<ScanView> {
+  claim succeeds == (state.copies.row(copy_id) is not none)
+  claim if succeeds { are_the_unplaced(result, state, copy_id) }
+
+  views_of(state, copy_id).filter(scan => not scan.is_placed)
 }
 
 fn list(_: Anyone, request: Request, id: Str) -> ScanList {

@@ -77,7 +77,8 @@ pub spec fn State.offers(self, edition_id: Str, candidate: Candidate) -> Bool {
     and @holds(candidate)
 }
 
-spec fn State.holds(self, candidate: Candidate) -> Bool {
+// Whether this describes a stored scan.
+pub spec fn State.holds(self, candidate: Candidate) -> Bool {
   @scans.row((candidate.copy_id, candidate.scan_id)) is some(scan)
     and scan.place == candidate.place
     and scan.legibility == candidate.legibility
