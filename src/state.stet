@@ -164,11 +164,19 @@ pub State is saved_state.Stored {
       )
     tx.guard_rule("only its volunteer or a librarian changes a scan", scans_are_safe)
 
-    images_are_fixed = scans.all_changes(before.scans, (_, earlier, later) => {
-      earlier is none or later is none or earlier?.image == later?.image
+    // This names what may change, so that it also covers any field that's added to Scan.
+    only_labels_change = scans.all_changes(before.scans, (_, earlier, later) => {
+      (some(was), some(now)) = (earlier, later) else return true
+      now == Scan { ..was, place: now.place, legibility: now.legibility }
     })
 
-    tx.guard_rule("a scan's image never changes", images_are_fixed)
+    tx.guard_rule("only a scan's label ever changes", only_labels_change)
+
+    // The librarian's rights would otherwise let a renumbering or a deletion take scans with it.
+    catalog_is_unchanged = editions.all_changes(before.editions, (_, _, _) => false)
+      and copies.all_changes(before.copies, (_, _, _) => false)
+    scans_are_spared = catalog_is_unchanged or scans.all_old_rows(before.scans, _ => false)
+    tx.guard_rule("a change to the catalog leaves every scan as it is", scans_are_spared)
 
     // A request may break these limits. They have messages, so it gets 409.
     tx.guard_rule(

@@ -71,7 +71,31 @@ test "only its volunteer or a librarian changes a scan" {
   expect not is_allowed("bo", :volunteer, state => state.scans.put(("temple", "1"), scan_by("ann")))
 }
 
-test "a scan's image never changes" {
-  swapped = Scan { ..scan_by("ann"), image: attachments.fake_file("another picture") }
-  expect not is_allowed("ann", :librarian, state => state.scans.put(("temple", "0"), swapped))
+test "only a scan's label ever changes" {
+  key = ("temple", "0")
+  scan = scan_by("ann")
+  altered = each(
+    Scan { ..scan, image: attachments.fake_file("another picture") },
+    Scan { ..scan, format: :png },
+    Scan { ..scan, volunteer_id: "bo" },
+  )
+  expect not is_allowed("ann", :librarian, state => state.scans.put(key, altered))
+
+  relabeled = Scan { ..scan, place: Place { leaf: :plain(2), side: :back }, legibility: :illegible }
+  expect is_allowed("ann", :volunteer, state => state.scans.put(key, relabeled))
+}
+
+test "a change to the catalog leaves every scan as it is" {
+  key = ("temple", "0")
+  expect not is_allowed("ann", :librarian, state => {
+    state.scans.remove(key)
+    state.copies.remove("temple")
+  })
+
+  shorter = Edition { ..derge, numbering: Numbering { first_leaf: 2, last_leaf: 3 } }
+  expect is_allowed("ann", :librarian, state => state.editions.put("derge", shorter))
+  expect not is_allowed("ann", :librarian, state => {
+    state.editions.put("derge", shorter)
+    state.scans.put(key, Scan { ..scan_by("ann"), place: Place { leaf: :plain(2), side: :front } })
+  })
 }
