@@ -1,4 +1,5 @@
 // Who may do what. Anyone may read, volunteers upload scans, and librarians keep the catalog.
+import error
 import server/http
 import server/saved_state { Tx }
 import server/verbs
@@ -19,9 +20,23 @@ pub type Volunteer = verbs.HasRole<Text, 1>
 // main sets the server's staff role to a librarian's.
 pub type Librarian = http.Staff<Text>
 
-pub fn is_by_librarian(tx: Tx) -> Bool { tx.role >= Role.librarian.rank }
+// The routes and the rules both call these two, so only their claims would notice a mistake in
+// them.
+pub fn is_by_librarian(tx: Tx) -> Bool {
+  claim result == (tx.role > Role.volunteer.rank)
+
+  tx.role >= Role.librarian.rank
+}
 
 // A volunteer looks after their own scans, and a librarian after everyone's.
 pub fn may_change_scan(tx: Tx, volunteer_id: Str) -> Bool {
+  claim if tx.user_id != volunteer_id { result == is_by_librarian(tx) }
+  claim if tx.user_id == volunteer_id { result == (tx.role > Role.reader.rank) }
+
   is_by_librarian(tx) or (tx.role >= Role.volunteer.rank and tx.user_id == volunteer_id)
+}
+
+// A route's caller has already been checked, but the rules' proofs see only what a change tests.
+pub fn check_role(tx: Tx, least: Role) {
+  if tx.role < least.rank { fail error.forbidden() }
 }

@@ -38,6 +38,7 @@ fn show(_: Anyone, request: Request, id: Str) -> CopyView {
 
 fn create(caller: Librarian, request: Request, fields: CopyFields) -> Response {
   database.write(request, caller, (state, tx) => {
+    access.check_role(tx, :librarian)
     id = tx.new_id()
     printing = checked(state, fields)
     state.copies.insert(id, printing)
@@ -51,7 +52,8 @@ fn correct(
   id: Str,
   patch: http.Patch<CopyFields>,
 ) -> Response {
-  database.write(request, caller, (state, _) => {
+  database.write(request, caller, (state, tx) => {
+    access.check_role(tx, :librarian)
     Printing { edition_id, name } = error.found(state.copies.get(id))
     printing = checked(state, patch.applied_to(CopyFields { edition_id, name }))
     state.copies.put(id, printing)
@@ -60,7 +62,8 @@ fn correct(
 }
 
 fn delete(caller: Librarian, request: Request, id: Str) -> Response {
-  database.write(request, caller, (state, _) => {
+  database.write(request, caller, (state, tx) => {
+    access.check_role(tx, :librarian)
     _ = error.found(state.copies.get(id))
     if state.scans.count_under(id) > 0 {
       fail error.conflict("this copy has scans", code: "in_use")

@@ -49,8 +49,9 @@ fn show(_: Anyone, request: Request, id: Str) -> EditionView {
 }
 
 fn create(caller: Librarian, request: Request, fields: EditionFields) -> Response {
-  edition = checked(fields)
   database.write(request, caller, (state, tx) => {
+    access.check_role(tx, :librarian)
+    edition = checked(fields)
     id = tx.new_id()
     state.editions.insert(id, edition)
     Created(view(id, edition)).respond()
@@ -63,7 +64,8 @@ fn correct(
   id: Str,
   patch: http.Patch<EditionFields>,
 ) -> Response {
-  database.write(request, caller, (state, _) => {
+  database.write(request, caller, (state, tx) => {
+    access.check_role(tx, :librarian)
     Edition { title, blocks, numbering } = error.found(state.editions.get(id))
     edition = checked(patch.applied_to(EditionFields { title, blocks, numbering }))
     state.editions.put(id, edition)
@@ -72,7 +74,8 @@ fn correct(
 }
 
 fn delete(caller: Librarian, request: Request, id: Str) -> Response {
-  database.write(request, caller, (state, _) => {
+  database.write(request, caller, (state, tx) => {
+    access.check_role(tx, :librarian)
     _ = error.found(state.editions.get(id))
     if state.copy_count(id) > 0 {
       fail error.conflict("this edition has copies", code: "in_use")

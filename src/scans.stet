@@ -125,6 +125,7 @@ fn upload(volunteer: Volunteer, edit out: http.Stream, request: Request, id: Str
       id  // The file counts as this copy's.
     },
     (state, tx, image, file_type) => {
+      access.check_role(tx, :volunteer)
       numbering = numbering_of(state, id)
       scan_id = tx.new_id()
       scan = Scan {

@@ -1,7 +1,7 @@
 import tasks
-import server/scenarios { anonymous, power_loss, start }
+import server/scenarios { anonymous, power_loss, start, wait }
 import ./scenes {
-  add_copy, add_edition, log_in, new_member, picture, post_scan, sign_up, with_server,
+  add_copy, add_edition, appoint, log_in, new_member, picture, post_scan, sign_up, with_server,
 }
 
 test "a volunteer's scan survives a power failure, and anyone can download it" with scenarios {
@@ -120,5 +120,26 @@ test "a download that meets a removal gets the whole image or 404" with scenario
 
     expect removed.status() == 204
     expect image.status() == 404 or image.bytes() == picture("{temple} 1 front legible")
+  })
+}
+
+// The server library looks at a long upload's sender again after 30 s, and cuts it off with 504.
+test "a volunteer who's dismissed during an upload is refused" with scenarios {
+  (duration, status) = each((10s, 403), (50s, 504))
+  with_server(() => {
+    head = log_in("head")
+    ann = new_member(head, "ann", "volunteer").with_slow_body(duration)
+    temple = add_copy(head, add_edition(head, "Derge", 2), "Temple")
+    (upload, dismissal) = tasks.all(
+      () => post_scan(ann, temple, "1 front legible"),
+      () => {
+        wait(1s)
+        appoint(head, "ann", "reader")
+      },
+    )
+
+    expect dismissal.status() == 204
+    expect upload.status() == status
+    expect head.get("/copies/{temple}/scans").int_at("scans.size") == 0
   })
 }

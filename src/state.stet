@@ -126,11 +126,13 @@ pub State is saved_state.Stored {
     is_librarian = access.is_by_librarian(tx)
     catalog_is_safe = editions.all_changes(before.editions, (_, _, _) => is_librarian)
       and copies.all_changes(before.copies, (_, _, _) => is_librarian)
-    tx.guard_rule("only a librarian changes the catalog", catalog_is_safe)
+    kept_catalog_is_safe = tx.keeps_rule("only a librarian changes the catalog", catalog_is_safe)
+    proved require kept_catalog_is_safe
 
     is_consistent =
       editions.all_new_values(before.editions, it => it.numbering, it => it.problem() is none)
-    tx.guard_rule("no numbering contradicts itself", is_consistent)
+    kept_is_consistent = tx.keeps_rule("no numbering contradicts itself", is_consistent)
+    proved require kept_is_consistent
 
     copies_have_editions = copies.all_new_values(
       before.copies,
@@ -141,7 +143,8 @@ pub State is saved_state.Stored {
         before.editions,
         (id, _, _) => editions.has(id) or after.copy_count(id) == 0,
       )
-    tx.guard_rule("every copy has an edition", copies_have_editions)
+    kept_copies_have_editions = tx.keeps_rule("every copy has an edition", copies_have_editions)
+    proved require kept_copies_have_editions
 
     scans_have_copies = scans.all_changes(
       before.scans,
@@ -151,7 +154,8 @@ pub State is saved_state.Stored {
         before.copies,
         (id, _, _) => copies.has(id) or scans.count_under(id) == 0,
       )
-    tx.guard_rule("every scan has a copy", scans_have_copies)
+    kept_scans_have_copies = tx.keeps_rule("every scan has a copy", scans_have_copies)
+    proved require kept_scans_have_copies
 
     scans_are_safe = scans.all_old_rows(
       before.scans,
@@ -162,7 +166,9 @@ pub State is saved_state.Stored {
         scan => scan.volunteer_id,
         id => access.may_change_scan(tx, id),
       )
-    tx.guard_rule("only its volunteer or a librarian changes a scan", scans_are_safe)
+    kept_scans_are_safe =
+      tx.keeps_rule("only its volunteer or a librarian changes a scan", scans_are_safe)
+    proved require kept_scans_are_safe
 
     // This names what may change, so that it also covers any field that's added to Scan.
     only_labels_change = scans.all_changes(before.scans, (_, earlier, later) => {
@@ -170,13 +176,16 @@ pub State is saved_state.Stored {
       now == Scan { ..was, place: now.place, legibility: now.legibility }
     })
 
-    tx.guard_rule("only a scan's label ever changes", only_labels_change)
+    kept_only_labels_change = tx.keeps_rule("only a scan's label ever changes", only_labels_change)
+    proved require kept_only_labels_change
 
     // The librarian's rights would otherwise let a renumbering or a deletion take scans with it.
     catalog_is_unchanged = editions.all_changes(before.editions, (_, _, _) => false)
       and copies.all_changes(before.copies, (_, _, _) => false)
     scans_are_spared = catalog_is_unchanged or scans.all_old_rows(before.scans, _ => false)
-    tx.guard_rule("a change to the catalog leaves every scan as it is", scans_are_spared)
+    kept_scans_are_spared =
+      tx.keeps_rule("a change to the catalog leaves every scan as it is", scans_are_spared)
+    proved require kept_scans_are_spared
 
     // A request may break these limits. They have messages, so it gets 409.
     tx.guard_rule(
