@@ -1,154 +1,331 @@
 // Compares the server with a slow, plain model that's written from the spec's words.
-import json
-import server/scenarios { Reply }
-import ./scenes { add_copy, add_edition, log_in, post_scan, with_server }
+import json { Json }
+import server/scenarios { TestClient, anonymous, power_loss, start }
+import ./scenes { add_copy, add_edition, log_in, new_member, with_server }
 
-type Shelf = temple | hermitage | gift
+type Blocks = derge | narthang
+type Shelf = temple | hermitage | gift | attic
+type Person = head | ann | bo
 type Face = front | back
+type Clarity = legible | illegible
+type Format = jpg | png | webp
 
-table Mark | label: Str {
-  one      | "1"
-  two      | "2"
-  both     | "1-2"
-  extra    | "2.1"
+table Mark | text: Str {
+  before   | "8.1"
+  nine     | "9"
+  ten      | "10"
+  eleven   | "11"
+  twelve   | "12"
+  pair     | "9-10"
+  triple   | "10-12"
+  second   | "10.2"
+  tenth    | "10.10"
 }
 
-table Layout | recorded: Str                                        | leaves: Str {
-  regular    | `{"irregular_leaves":[],"skipped_numbers":[]}`       | "1 2"
-  joined     | `{"irregular_leaves":["1-2"],"skipped_numbers":[]}`  | "1-2"
-  inserted   | `{"irregular_leaves":["2.1"],"skipped_numbers":[]}`  | "1 2 2.1"
-  skipped    | `{"irregular_leaves":["2.1"],"skipped_numbers":[1]}` | "2 2.1"
+// Each runs from leaf 9 to leaf 12, so that sorting the labels as text would get the order wrong.
+table Layout | irregular: Str   | skipped: Str | leaves: Str {
+  regular    | ""               | ""           | "9 10 11 12"
+  joined     | `"10-12","8.1"`  | ""           | "8.1 9 10-12"
+  inserted   | `"10.10","10.2"` | ""           | "9 10 10.2 10.10 11 12"
+  holed      | `"10.2"`         | `10`         | "9 10.2 11 12"
+  mixed      | `"10.2","9-10"`  | `11`         | "9-10 10.2 12"
 }
 
-data Photo { shelf: Shelf, mark: Mark, face: Face, is_legible: Bool }
+data Label { mark: Mark, face: Face, clarity: Clarity }
+data Photo { by: Person, shelf: Shelf, label: Label, format: Format }
 type Photos = List<Photo> where it.size <= 12
-type Action = upload(Photos) | delete_oldest | renumber(Layout) | move_gift
+
+// A u8 picks one of the saved scans.
+type Action =
+  | upload(Photos)
+  | relabel(Person, u8, Label)
+  | delete(Person, u8)
+  | renumber(Blocks, Layout)
+  | move(Shelf, Blocks)
+  | lose_power
+
 type Actions = List<Action> where it.size <= 6
 
-data Saved { photo: Photo, url: Text }
+// ## The model
 
-// The gift may turn out to be from other blocks. The other two copies never do.
-data Model { saved: List<Saved> = [], layout: Layout = :regular, gift_matches: Bool = true }
+data Saved { photo: Photo, id: Text, url: Text, image: List<u8> }
 
-fn Model.sides(self) -> List<(Text, Face)> {
+// The lists of ids, layouts and blocks are in the order of Blocks or Shelf. Scans are oldest first.
+data Model {
+  edition_ids: List<Text>,
+  copy_ids: List<Text>,
+  layouts: List<Layout> = [:regular, :regular],
+  blocks: List<Blocks> = [:derge, :derge, :derge, :narthang],
+  saved: List<Saved> = [],
+}
+
+fn Model.sides(self, blocks: Blocks) -> List<(Text, Face)> {
   var sides = List<(Text, Face)>()
-  for leaf in @layout.leaves.words() {
+  for leaf in @layouts[Int(blocks)].leaves.words() {
     for face in Face.all { sides.push((leaf, face)) }
   }
 
   sides
 }
 
-fn Model.scans_of(self, leaf: Str, face: Face) -> List<Saved> {
-  @saved.filter(it => {
-    label = it.photo.mark.label
-    it.photo.face == face
-      and (label == leaf or leaf.split('-').has(label))
-      and (@gift_matches or it.photo.shelf != :gift)
-  })
+fn Label.is_of(self, leaf: Str, face: Face) -> Bool {
+  names = match leaf {
+    "9-10" => "9-10 9 10"
+    "10-12" => "10-12 10 11 12"
+    else => leaf
+  }
+
+  @face == face and names.words().has(@mark.text)
 }
 
-fn Model.acceptable(self, leaf: Str, face: Face, favors_temple: Bool) -> List<Saved> {
-  var scans = @scans_of(leaf, face)
-  if scans.any(it => it.photo.is_legible) { scans.retain(it => it.photo.is_legible) }
-  if favors_temple and scans.any(it => it.photo.shelf == :temple) {
-    scans.retain(it => it.photo.shelf == :temple)
+fn Saved.is_legible(self) -> Bool { @photo.label.clarity is :legible }
+
+fn Model.scans_of(self, blocks: Blocks, leaf: Str, face: Face) -> List<Saved> {
+  @saved.filter(it => @blocks[Int(it.photo.shelf)] == blocks and it.photo.label.is_of(leaf, face))
+}
+
+fn acceptable(take scans: List<Saved>, favored: Shelf?) -> List<Saved> {
+  if scans.any(it => it.is_legible()) { scans.retain(it => it.is_legible()) }
+  if scans.any(it => some(it.photo.shelf) == favored) {
+    scans.retain(it => some(it.photo.shelf) == favored)
   }
 
   scans
 }
 
-fn least_switches(sides: [List<Saved>], held: Shelf?) -> Int {
-  scans = sides.first() else return 0
-  costs = Shelf.all.filter(shelf => scans.any(it => it.photo.shelf == shelf)).map(shelf => {
-    least_switches(sides[1..], some(shelf))
-      + if held is none or held == some(shelf) { 0 } else { 1 }
+// For each copy that could supply the latest side, this keeps the fewest switches that lead to it.
+fn least_switches(sides: [List<Saved>]) -> Int {
+  var costs = Shelf.all.map(shelf => (shelf, 0))
+  for scans in sides {
+    if scans.is_empty() { continue }
+    costs = scans.map(scan => {
+      ways = costs.map(((held, cost)) => cost + Int(held != scan.photo.shelf))
+      (scan.photo.shelf, ways.min() else panic("there's always a way"))
+    })
+  }
+
+  costs.map(((_, cost)) => cost).min() else panic("there's always a way")
+}
+
+// ## The replies
+
+data SentCopy { id: Text, name: Text }
+data SentDownload { from_copy: SentCopy, legibility: Clarity, url: Text, file_name: Text }
+data SentSide { leaf: Text, side: Face, source: Text, scan: SentDownload? }
+
+data SentReading is Json {
+  main_copy: SentCopy?,
+  switches: Int,
+  substitutes: Int,
+  illegible: Int,
+  gaps: Int,
+  sides: List<SentSide>,
+}
+
+data SentScan { id: Text, leaf: Text, side: Face, legibility: Clarity, is_placed: Bool, url: Text }
+data SentScans is Json { scans: List<SentScan> }
+data SentRescan { leaf: Text, side: Face, reason: Text, is_urgent: Bool }
+data SentRescans is Json { rescans: List<SentRescan>, unplaced_scans: List<SentScan> }
+
+fn fetch<T: Json + Owned>(path: Str) -> T { json.decode_strict<T>(anonymous().get(path).body) }
+
+fn Model.sent_copy(self, shelf: Shelf) -> SentCopy {
+  SentCopy { id: @copy_ids[Int(shelf)], name: shelf.name }
+}
+
+fn Model.sent_side(self, at: Int, leaf: Str, face: Face, chosen: Saved?, main: Shelf?) -> SentSide {
+  scan = chosen else return SentSide { leaf, side: face, source: "gap", scan: none }
+  from_copy = @sent_copy(scan.photo.shelf)
+  is_main = some(scan.photo.shelf) == main
+  var words: List<Text> = [(at + 1).zero_pad(4), leaf, face.name]
+  if not is_main { words.push("substitute-from-{from_copy.id}") }
+  if not scan.is_legible() { words.push("illegible") }
+  file_name = "{words.join("_")}.{scan.photo.format.name}"
+  SentSide {
+    leaf,
+    side: face,
+    source: if is_main { "main" } else { "substitute" },
+    scan: SentDownload {
+      from_copy,
+      legibility: scan.photo.label.clarity,
+      url: scan.url,
+      file_name,
+    },
+  }
+}
+
+// Several choices of copies may switch equally seldom, so this takes the server's if it's one of
+// those. That settles the rest of the reply.
+fn Model.check_reading(self, path: Str, blocks: Blocks, favored: Shelf?) {
+  sent = fetch<SentReading>(path)
+  sides = @sides(blocks)
+  options = sides.map(((leaf, face)) => acceptable(@scans_of(blocks, leaf, face), favored))
+  expect sent.sides.size == sides.size
+  chosen = List.filled_by(sides.size, at => {
+    from = sent.sides[at].scan?.from_copy.name
+    newest = copy options[at].last_where(it => some(it.photo.shelf.name) == from)
+    expect (newest is none) == options[at].is_empty()
+    newest
   })
 
-  costs.min() else least_switches(sides[1..], held)
+  used = chosen.filter_map(scan => scan?.photo.shelf)
+  switches = max(used.chunks_by(shelf => shelf).size - 1, 0)
+  expect switches == least_switches(options)
+
+  most = Shelf.all.map(shelf => used.count(it => it == shelf)).max()
+  main = favored else used.first_where(shelf => some(used.count(it => it == shelf)) == most)
+  expect sent == SentReading {
+    main_copy: main.map(shelf => @sent_copy(shelf)),
+    switches,
+    substitutes: used.count(shelf => some(shelf) != main),
+    illegible: chosen.count(scan => scan?.photo.label.clarity == some(:illegible)),
+    gaps: sides.size - used.size,
+    sides: List.filled_by(sides.size, at => {
+      @sent_side(at, sides[at].0, sides[at].1, chosen[at], main)
+    }),
+  }
 }
 
-fn Model.check_reading(self, reading: Reply, ids: [Text], favors_temple: Bool) {
-  sides = @sides()
-  options = sides.map(((leaf, face)) => @acceptable(leaf, face, favors_temple))
-  expect reading.int_at("sides.size") == sides.size
-  var used = List<Shelf>()
-  for at, (leaf, face) in sides {
-    expect reading.text_at("sides.{at}.leaf") == leaf
-      and reading.text_at("sides.{at}.side") == face.name
-    source = reading.text_at("sides.{at}.source")
-    expect (source == "gap") == options[at].is_empty()
-    if source == "gap" { continue }
-
-    url = reading.text_at("sides.{at}.scan.url")
-    chosen = options[at].first_where(it => it.url == url) else panic("that scan isn't acceptable")
-    shelf = chosen.photo.shelf
-    expect options[at].last_where(it => it.photo.shelf == shelf)?.url == some(url)
-    expect reading.text_at("sides.{at}.scan.from_copy.name") == shelf.name
-    expect (reading.text_at("sides.{at}.scan.legibility") == "legible") == chosen.photo.is_legible
-    expect (source == "substitute") == (ids[Int(shelf)] != reading.text_at("main_copy.id"))
-    used.push(shelf)
-  }
-
-  used.dedup()
-  expect reading.int_at("switches") == max(used.size - 1, 0)
-  expect reading.int_at("switches") == least_switches(options, none)
-  if favors_temple { expect reading.text_at("main_copy.name") == "temple" }
+fn Model.sent_scans(self, shelf: Shelf) -> List<SentScan> {
+  sides = @sides(@blocks[Int(shelf)])
+  @saved.filter(it => it.photo.shelf == shelf).map(it => SentScan {
+    id: it.id,
+    leaf: it.photo.label.mark.text,
+    side: it.photo.label.face,
+    legibility: it.photo.label.clarity,
+    is_placed: sides.any(((leaf, face)) => it.photo.label.is_of(leaf, face)),
+    url: it.url,
+  })
 }
 
-fn Model.check_rescans(self, listed: Reply) {
-  var expected = List<Text>()
-  for (leaf, face) in @sides() {
-    scans = @scans_of(leaf, face)
-    own = scans.filter(it => it.photo.shelf == :temple)
-    if own.any(it => it.photo.is_legible) { continue }
-    rescan = json.object()
-      .put("leaf", leaf)
-      .put("side", face.name)
-      .put("reason", if own.is_empty() { "missing" } else { "illegible" })
-      .put("is_urgent", not scans.any(it => it.photo.is_legible))
-    expected.push(rescan.finish())
+fn Model.sent_rescans(self, shelf: Shelf) -> SentRescans {
+  blocks = @blocks[Int(shelf)]
+  var rescans = List<SentRescan>()
+  for (leaf, face) in @sides(blocks) {
+    scans = @scans_of(blocks, leaf, face)
+    own = scans.filter(it => it.photo.shelf == shelf)
+    if own.any(it => it.is_legible()) { continue }
+    reason = if own.is_empty() { "missing" } else { "illegible" }
+    is_urgent = not scans.any(it => it.is_legible())
+    rescans.push(SentRescan { leaf, side: face, reason, is_urgent })
   }
 
-  expect listed.json_at("rescans") == "[{expected.join(",")}]"
+  SentRescans { rescans, unplaced_scans: @sent_scans(shelf).filter(it => not it.is_placed) }
+}
+
+fn Model.check_replies(self) {
+  for blocks in Blocks.all {
+    @check_reading("/editions/{@edition_ids[Int(blocks)]}/reading", blocks, none)
+  }
+
+  for shelf in Shelf.all {
+    path = "/copies/{@copy_ids[Int(shelf)]}"
+    @check_reading("{path}/reading", @blocks[Int(shelf)], shelf)
+    expect fetch<SentScans>("{path}/scans").scans == @sent_scans(shelf)
+    expect fetch<SentRescans>("{path}/rescans") == @sent_rescans(shelf)
+  }
+}
+
+fn Model.check_images(self) {
+  for scan in @saved {
+    image = anonymous().get(scan.url)
+    media_type = if scan.photo.format is :jpg { "jpeg" } else { scan.photo.format.name }
+    expect image.bytes() == scan.image and image.header("content-type") == "image/{media_type}"
+  }
+}
+
+// ## The actions
+
+fn first_bytes(format: Format) -> List<u8> {
+  match format {
+    :jpg => [0xff, 0xd8, 0xff, 0xe0]
+    :png => [0x89, 'P', 'N', 'G', '\r', '\n', 0x1a, '\n']
+    :webp => copy "RIFF....WEBPVP8 ".bytes
+  }
+}
+
+fn Model.upload(edit self, volunteer: TestClient, photo: Photo) {
+  Label { mark, face, clarity } = photo.label
+  query = "leaf={mark.text}&side={face.name}&legibility={clarity.name}"
+  path = "/copies/{@copy_ids[Int(photo.shelf)]}/scans?{query}"
+  image = concat([first_bytes(photo.format), "taken after {@saved.last()?.id else "no other"}"])
+  added = volunteer.call_with_bytes("POST", path, image)
+  expect added.status() == 201
+  @saved.push(Saved { photo, id: added.text_at("id"), url: added.text_at("url"), image })
+}
+
+// Gives a scan a new label, or removes it if there's none.
+fn Model.change_scan(edit self, people: [TestClient], by: Person, pick: u8, new_label: Label?) {
+  if @saved.is_empty() { return }
+  at = Int(pick) % @saved.size
+  path = @saved[at].url.trim_suffix("/image")
+  is_allowed = by is :head or by == @saved[at].photo.by
+  if new_label is some(label) {
+    fields = json.object()
+      .put("leaf", label.mark.text)
+      .put("side", label.face.name)
+      .put("legibility", label.clarity.name)
+    expect people[Int(by)].patch(path, fields.finish()).status()
+      == if is_allowed { 200 } else { 403 }
+    if is_allowed { @saved[at].photo.label = label }
+  } else {
+    expect people[Int(by)].delete(path).status() == if is_allowed { 204 } else { 403 }
+    if is_allowed {
+      expect anonymous().get(@saved.remove(at).url).status() == 404
+    }
+  }
+}
+
+fn Model.renumber(edit self, head: TestClient, blocks: Blocks, layout: Layout) {
+  lists = "\"irregular_leaves\":[{layout.irregular}],\"skipped_numbers\":[{layout.skipped}]"
+  fields = "\{\"numbering\":\{\"first_leaf\":9,{lists}}}"
+  expect head.patch("/editions/{@edition_ids[Int(blocks)]}", fields).status() == 200
+  @layouts[Int(blocks)] = layout
+}
+
+fn Model.act(edit self, people: [TestClient], action: Action) {
+  head = people[Int(Person.head)]
+  match action {
+    :upload(photos) => for photo in photos { @upload(people[Int(photo.by)], photo) }
+    :relabel(by, pick, label) => @change_scan(people, by, pick, label)
+    :delete(by, pick) => @change_scan(people, by, pick, none)
+    :renumber(blocks, layout) => @renumber(head, blocks, layout)
+    :move(shelf, blocks) => {
+      moved = json.object().put("edition_id", @edition_ids[Int(blocks)])
+      expect head.patch("/copies/{@copy_ids[Int(shelf)]}", moved.finish()).status() == 200
+      @blocks[Int(shelf)] = blocks
+    }
+    :lose_power => {
+      power_loss()
+      start([])
+    }
+  }
+}
+
+fn compare_with_model(actions: [Action]) {
+  head = log_in("head")
+  people = [head, new_member(head, "ann", "volunteer"), new_member(head, "bo", "volunteer")]
+  var model = Model {
+    edition_ids: Blocks.all.map(blocks => add_edition(head, blocks.name, 12)),
+    copy_ids: [],
+  }
+
+  for blocks in Blocks.all { model.renumber(head, blocks, :regular) }
+  for shelf in Shelf.all {
+    model.copy_ids.push(
+      add_copy(head, model.edition_ids[Int(model.blocks[Int(shelf)])], shelf.name)
+    )
+  }
+
+  for action in actions {
+    model.act(people, action)
+    model.check_replies()
+  }
+
+  model.check_images()
 }
 
 test "readings and rescans agree with a plain model" (actions: Actions) with scenarios {
   set_time_limit(120s)
-  with_server(() => {
-    head = log_in("head")
-    (derge, narthang) = (add_edition(head, "Derge", 2), add_edition(head, "Narthang", 2))
-    ids = Shelf.all.map(shelf => add_copy(head, derge, shelf.name))
-    var model = Model {}
-    for action in actions {
-      match action {
-        :upload(photos) => for photo in photos {
-          legibility = if photo.is_legible { "legible" } else { "illegible" }
-          added = post_scan(
-            head,
-            ids[Int(photo.shelf)],
-            "{photo.mark.label} {photo.face.name} {legibility}",
-          )
-          model.saved.push(Saved { photo, url: added.text_at("url") })
-        }
-        :delete_oldest => if not model.saved.is_empty() {
-          expect head.delete(model.saved.remove(0).url.trim_suffix("/image")).status() == 204
-        }
-        :renumber(layout) => {
-          expect head.patch("/editions/{derge}", "\{\"numbering\":{layout.recorded}}").status()
-            == 200
-          model.layout = layout
-        }
-        :move_gift => {
-          model.gift_matches = not model.gift_matches
-          moved = json.object().put("edition_id", if model.gift_matches { derge } else { narthang })
-          expect head.patch("/copies/{ids[2]}", moved.finish()).status() == 200
-        }
-      }
-
-      model.check_reading(head.get("/copies/{ids[0]}/reading"), ids, true)
-      model.check_reading(head.get("/editions/{derge}/reading"), ids, false)
-      model.check_rescans(head.get("/copies/{ids[0]}/rescans"))
-    }
-  })
+  with_server(() => compare_with_model(actions))
 }
