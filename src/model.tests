@@ -1,5 +1,6 @@
 // Compares the server with a slow, plain model that's written from the spec's words.
 import json { Json }
+import random { Rng }
 import server/scenarios { TestClient, anonymous, power_loss, start }
 import ./scenes { add_copy, add_edition, log_in, new_member, with_server }
 
@@ -327,5 +328,52 @@ fn compare_with_model(actions: [Action]) {
 
 test "readings and rescans agree with a plain model" (actions: Actions) with scenarios {
   set_time_limit(120s)
+  with_server(() => compare_with_model(actions))
+}
+
+// ## Long histories
+// Generated lists of actions are short, and a quick run tries only four. But switches are hard to
+// choose only once the copies have many scans, so these histories fill them, and are always run.
+
+fn one_of<T: Copy + Owned>(edit rng: Rng, choices: [T]) -> T {
+  rng.choice(choices) else panic("there's always a choice")
+}
+
+// Most labels are plain numbers, since most numberings have a place for those.
+fn some_label(edit rng: Rng) -> Label {
+  marks: List<Mark> = if rng.chance(0.5) { [:nine, :ten, :eleven, :twelve] } else { Mark.all }
+  Label {
+    mark: one_of(edit rng, marks),
+    face: one_of(edit rng, Face.all),
+    clarity: one_of(edit rng, Clarity.all),
+  }
+}
+
+fn some_photo(edit rng: Rng) -> Photo {
+  Photo {
+    by: one_of(edit rng, Person.all),
+    shelf: one_of(edit rng, Shelf.all),
+    label: some_label(edit rng),
+    format: one_of(edit rng, Format.all),
+  }
+}
+
+fn some_action(edit rng: Rng) -> Action {
+  (by, pick, blocks) =
+    (one_of(edit rng, Person.all), u8(rng.below(256)), one_of(edit rng, Blocks.all))
+  match rng.below(20) {
+    0..=5 => :upload(List.filled_by(5, _ => some_photo(edit rng)))
+    6..=9 => :relabel(by, pick, some_label(edit rng))
+    10..=12 => :delete(by, pick)
+    13..=16 => :renumber(blocks, one_of(edit rng, Layout.all))
+    17..=18 => :move(one_of(edit rng, Shelf.all), blocks)
+    else => :lose_power
+  }
+}
+
+test "a long history agrees with the model" with scenarios {
+  set_time_limit(120s)
+  var rng = random.new(each(0..6))
+  actions = List.filled_by(60, _ => some_action(edit rng))
   with_server(() => compare_with_model(actions))
 }
