@@ -143,3 +143,27 @@ test "a volunteer who's dismissed during an upload is refused" with scenarios {
     expect head.get("/copies/{temple}/scans").int_at("scans.size") == 0
   })
 }
+
+// Each correction is of another part of the label, so neither may undo the other.
+test "whatever fails, two corrections at once keep the scan and each other" with scenarios {
+  with_server(() => {
+    head = log_in("head")
+    ann = new_member(head, "ann", "volunteer")
+    temple = add_copy(head, add_edition(head, "Derge", 2), "Temple")
+    url = post_scan(ann, temple, "1 front legible").text_at("url")
+    path = url.trim_suffix("/image")
+    (moved, marked) = simulate(
+      () => tasks.all(
+        () => ann.patch(path, `{"leaf":"2","side":"back"}`),
+        () => head.patch(path, `{"legibility":"illegible"}`),
+      )
+    )
+
+    saved = head.get("/copies/{temple}/scans")
+    place = "{saved.text_at("scans.0.leaf")} {saved.text_at("scans.0.side")}"
+    expect place == "2 back" or (place == "1 front" and moved.end is not :status(200))
+    expect saved.text_at("scans.0.legibility") == "illegible" or marked.end is not :status(200)
+    expect saved.int_at("scans.size") == 1
+    expect head.get(url).bytes() == picture("{temple} 1 front legible")
+  })
+}

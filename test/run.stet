@@ -11,7 +11,8 @@ data Login is Json { name: Text, password: Text }
 data LoggedIn is Json { token: Text }
 data Added is Json { id: Text }
 data Edition is Json { id: Text, leaves: List<Text> }
-data Side { leaf: Text, side: Text }
+data Download { file_name: Text }
+data Side { leaf: Text, side: Text, scan: Download? }
 
 data Reading is Json {
   switches: Int,
@@ -113,6 +114,8 @@ fn main() {
     reading.substitutes == filled and reading.illegible == 500 - filled,
     "the wrong scans were chosen",
   )
+  names = reading.sides.filter_map(side => side.scan?.file_name)
+  check(names.size == 5000 and names.is_sorted(), "the file names don't sort in reading order")
   check(reading.switches == 2 * filled - 1, "the switches are wrong")
   check(api.get_json<Reading>("/editions/{edition.id}/reading").switches <= 1, "too many switches")
   check(
