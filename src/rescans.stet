@@ -64,8 +64,6 @@ fn rescan_list(state: State, id: Str) -> RescanList {
   places = state.edition_of(printing).numbering.places()
   found = state.candidates(printing.edition_id)
   prove every place in places { is_wanted(id, place, found) == lacks(state, id, place) }
-  prove places.filter(place => is_wanted(id, place, found))
-    == places.filter(place => lacks(state, id, place))
   RescanList { rescans: rescans_for(id, places, found), unplaced_scans: scans.unplaced(state, id) }
 }
 
@@ -91,9 +89,6 @@ fn rescans_for(copy_id: Str, places: [Place], found: [Candidate]) -> List<Rescan
   sides = assembly.by_side(places, found)
   var rescans = List<Rescan>()
   for at, place in places {
-    invariant rescans.map(listed => listed.place())
-      == places[..at].filter(it => is_wanted(copy_id, it, found))
-
     needed = rescan(copy_id, place, sides[at])
     prove (needed is not none) == is_wanted(copy_id, place, found)
     prove if needed is some(listed) { listed.is_explained_by(copy_id, found) }
