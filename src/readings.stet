@@ -6,8 +6,8 @@ import server/verbs { Verbs }
 import ./assembly { Candidate, Entry, Reading, switches_in }
 import ./leaf { Leaf, Legibility, Place, Side }
 import ./scans
-import ./switching
 import ./state { database, State }
+import ./switching
 
 pub fn add_routes(edit router: http.Router<Text>) {
   router.read("GET /copies/:id/reading", read_copy)
@@ -27,13 +27,9 @@ fn copy_reading(state: State, id: Str) -> ReadingView {
   claim if succeeds
       and state.copies.row(id) is some(printing)
       and state.numbering_at(id) is some(numbering) {
+    wanted = Wanted { edition_id: printing.edition_id, favored: id }
     any reading: Reading {
-      result.presents(state, reading)
-        and Wanted { edition_id: printing.edition_id, favored: id }.is_met_by(
-          state,
-          numbering.places(),
-          reading,
-        )
+      wanted.is_met_by(state, numbering.places(), reading) and result.presents(state, reading)
     }
   }
 
@@ -43,14 +39,10 @@ fn copy_reading(state: State, id: Str) -> ReadingView {
 
 fn edition_reading(state: State, id: Str) -> ReadingView {
   claim succeeds == (state.editions.row(id) is not none)
-  claim if succeeds and state.editions.row(id) is some(edition) {
+  claim if succeeds and state.editions.row(id)?.numbering is some(numbering) {
+    wanted = Wanted { edition_id: id, favored: none }
     any reading: Reading {
-      result.presents(state, reading)
-        and Wanted { edition_id: id, favored: none }.is_met_by(
-          state,
-          edition.numbering.places(),
-          reading,
-        )
+      wanted.is_met_by(state, numbering.places(), reading) and result.presents(state, reading)
     }
   }
 
