@@ -12,8 +12,10 @@
 3. A substitute is always identified, along with the copy that it's from.
 4. An illegible scan is never chosen when a legible one is available, and there's no gap where there's a scan.
 5. A reading switches copies as seldom as possible.
-6. A side is on a copy's rescan list exactly when that copy has no legible scan of it.
-7. A scan that was accepted is never lost or altered, unless its volunteer or a librarian removes it or corrects its label.
+6. A side is on a copy's rescan list exactly when that copy has no legible scan of it, and is listed once and in reading order.
+7. A scan that was accepted is never lost or altered, unless its volunteer or a librarian removes it or corrects its label. No change to the catalog does either.
+8. A numbering is refused exactly when it contradicts itself.
+9. A scan is called unplaced exactly when its label matches no expected side.
 
 ## Other rules
 - Numbering belongs to the blocks, so all of an edition's copies share it. Every leaf has two sides, so a blank side is scanned like any other.
@@ -27,6 +29,7 @@
 - A `PATCH` replaces a list whole, so it has to repeat the irregular leaves that are already recorded.
 - A copy can be deleted only once it has no scans, and an edition only once it has no copies.
 - A librarian can change the role only of someone whom they outrank. The head librarian outranks other librarians.
+- An upload isn't saved if its volunteer is dismissed while it's being sent. It gets 403, or 504 if it goes on for more than about 30 seconds.
 - An account's name proves nothing, even if it's an email address, so a librarian should ask a volunteer which name they signed up with.
 - A picture is stored and sent as it was uploaded, with any location that the camera recorded. Only its first bytes are checked, and TIFF isn't accepted.
 - Limits: leaf numbers up to 2,000, 500 irregular leaves and 30 copies in an edition, 10,000 scans in a copy, 100 MB in a scan, and 500 characters in a name.

@@ -51,15 +51,38 @@ A **reading** has its `main_copy`, counts of `switches`, `substitutes`, `illegib
 
 ## What's proved
 
-- In a numbering that's accepted, each number that isn't skipped is on exactly one leaf, each recorded inserted or joined leaf is there, and no leaf comes twice. A reading has one entry for the front and then one for the back of each leaf.
-- Each scan in a reading is a stored scan of that side, from a copy of the same edition.
+**The numbering**
+- The check of a numbering passes exactly when it's sound: it runs forward, what's recorded is within its range, no number or leaf is recorded twice, and no leaf is inserted between two numbers that are on one leaf.
+- In a sound numbering, each number that isn't skipped is on exactly one leaf, each recorded inserted or joined leaf is there, and no leaf comes twice. The leaves are in the order of their numbers, and inserted ones follow their number in their own order.
+- A scan's `is_placed` is false, and it's among its copy's `unplaced_scans`, exactly when its label matches no expected side.
+
+**A reading,** from the stored rows to the reply that's about to be written as JSON
+- It has one entry for the front and then one for the back of each leaf, in order.
+- Each scan in it is a stored scan of that side, from a copy of the same edition. Its `url` has that scan's id, and its `legibility` and `from_copy` are as they're stored.
 - A side is a gap only if no such scan is stored, and is illegible only if none is legible.
-- A scan is marked as a substitute exactly when it isn't from the main copy, and names its copy's id.
-- A favored copy gives way only to a more legible scan, and no other choice of equally good scans switches copies less often.
-- Given an edition's sides and scans, a side is on a copy's rescan list exactly when that copy has no legible scan of it.
+- In a copy's reading, that copy is the main one, and gives way only to a more legible scan or where it has none.
+- No other choice of equally good scans switches copies less often.
+- A scan is marked as a substitute exactly when it isn't from the main copy, and its `file_name` then says so, with its copy's id.
+- The counts of switches, substitutes, illegible sides and gaps are those of the sides in the reply.
 
-These take the store's word for its tables, and people's word for their labels and for which blocks a copy came from.
+**A rescan list,** over the same stretch
+- It has just the sides of which the copy has no legible scan, once each and in reading order.
+- A side is `missing` exactly when the copy has no scan of it, and urgent exactly when no copy of the edition has a legible one.
 
-**Checked on every change:** only librarians change the catalog, only its volunteer or a librarian changes a scan, a scan's picture never changes, no numbering contradicts itself, and no copy or scan loses its edition or copy.
+**Every route's changes,** which are also checked as they're saved
+- Only a librarian changes the catalog, and such a change never removes or alters a scan.
+- Only its volunteer or a librarian removes or relabels a scan. Its picture, format and volunteer never change.
+- Only a sound numbering is saved, and no copy or scan loses its edition or copy.
 
-**Only tested:** reading labels, the order of the leaves, that the routes pass the right copy and edition to the proved code and send its answer, download addresses and file names, choosing the newest scan and an edition's main copy, a rescan's reason and urgency, surviving crashes and bad disks, and the limits. Readings and rescan lists are also compared with a plain model, through HTTP.
+The proofs take the server library's word for its tables and for who is calling, and people's word for their labels and for which blocks a copy came from. They're about calls that return, so they don't rule out a request that panics or runs out of time.
+
+**Only checked as a change is saved:** the limits of 30 copies in an edition and 10,000 scans in a copy.
+
+**Only tested:**
+- That a valid request is accepted, and saves the label or the removal that it asked for, on the scan that it named.
+- Reading and writing labels and JSON, and that a route passes its id to the proved code and sends its answer.
+- That a `url` downloads the picture that was uploaded, and the rest of a file name, including that the names sort in order.
+- Choosing the newest of a copy's equally legible scans, and an edition's main copy.
+- Accounts and roles, surviving crashes and bad disks, and the other limits.
+
+src/model.tests compares the whole of every reading, rescan list and list of scans with a plain model, through HTTP, after each upload, relabeling, removal, renumbering, move and power failure. It runs six long histories every time, as well as generated ones.
