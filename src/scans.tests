@@ -108,18 +108,25 @@ test "only its volunteer or a librarian relabels or removes a scan" with scenari
   })
 }
 
+// The removal has to land between a download's finding the row and its opening the file. With one
+// reader that takes a rare order of the tasks, so this has a crowd of them.
 test "a download that meets a removal gets the whole image or 404" with scenarios {
   with_server(() => {
     head = log_in("head")
     temple = add_copy(head, add_edition(head, "Derge", 2), "Temple")
     url = post_scan(head, temple, "1 front legible").text_at("url")
-    (image, removed) = simulate(
+    (images, removed) = simulate(
       only: [],
-      () => tasks.all(() => anonymous().get(url), () => head.delete(url.trim_suffix("/image"))),
+      () => tasks.all(
+        () => tasks.map_index(30, _ => anonymous().get(url)),
+        () => head.delete(url.trim_suffix("/image")),
+      ),
     )
 
     expect removed.status() == 204
-    expect image.status() == 404 or image.bytes() == picture("{temple} 1 front legible")
+    for image in images {
+      expect image.status() == 404 or image.bytes() == picture("{temple} 1 front legible")
+    }
   })
 }
 
