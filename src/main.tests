@@ -1,7 +1,8 @@
 // Tests of the whole server, which find each route by themselves.
+import tasks
 import server/access_test { Customer }
 import server/request_search
-import server/scenarios
+import server/scenarios { anonymous }
 import ./scenes { add_copy, add_edition, log_in, new_member, post_scan, sign_up, with_server }
 
 fn set_up_customer(name: Str) -> Customer {
@@ -34,4 +35,29 @@ test "each route refuses those who may not use it" with scenarios {
 // a panic or gets a 500.
 test "no sequence of requests breaks a rule" (seed: request_search.Seed) with scenarios {
   request_search.run(with_server, seed, set_up_customer)
+}
+
+// A handler that finds something and then comes back for the rest of it may find that it's gone.
+test "no read fails because what it's reading is being removed" with scenarios {
+  with_server(() => {
+    head = log_in("head")
+    derge = add_edition(head, "Derge", 2)
+    temple = add_copy(head, derge, "Temple")
+    image = post_scan(head, temple, "1 front legible").text_at("url")
+    owners: List<Text> = [image.trim_suffix("/image"), "/copies/{temple}", "/editions/{derge}"]
+    reads = ["", "/scans", "/reading", "/rescans"].map(rest => "/copies/{temple}{rest}")
+      + ["", "/copies", "/reading"].map(rest => "/editions/{derge}{rest}")
+      + [image]
+    path = reads[each(0..8)]
+    (statuses, removals) = simulate(
+      only: [],
+      () => tasks.all(
+        () => tasks.map_index(30, _ => anonymous().get(path).status()),
+        () => owners.map(owner => head.delete(owner).status()),
+      ),
+    )
+
+    expect removals == [204, 204, 204]
+    for status in statuses { expect status == 200 or status == 404 }
+  })
 }
