@@ -152,7 +152,7 @@ fn format_of(file_type: attachments.FileType) -> ImageFormat {
 }
 
 fn download(_: Anyone, edit out: http.Stream, request: Request, id: Str, scan_id: Str) {
-  scan = database.read(request, state => error.found(state.scans.get((id, scan_id))))
+  scan = stored_scan(request, id, scan_id)
   name = "{scan.place.leaf}-{scan.place.side.name}-copy-{id}.{scan.format.extension}"
   attachments.send(
     request,
@@ -161,7 +161,15 @@ fn download(_: Anyone, edit out: http.Stream, request: Request, id: Str, scan_id
     scan.format.media_type,
     name,
     edit out,
-  )
+  ) catch e {
+    // Its file goes when a scan is removed, which may have just happened. That's a 404.
+    _ = stored_scan(request, id, scan_id)
+    fail e
+  }
+}
+
+fn stored_scan(request: Request, copy_id: Str, id: Str) -> Scan {
+  database.read(request, state => error.found(state.scans.get((copy_id, id))))
 }
 
 fn scan_to_change(state: State, tx: Tx, copy_id: Str, id: Str) -> Scan {
