@@ -1,5 +1,5 @@
 import server/scenarios { Reply, TestClient, anonymous }
-import ./scenes { add_copy, add_edition, log_in, picture, post_scan, with_server }
+import ./scenes { add_copy, add_edition, log_in, picture, post_scan, saved_name, with_server }
 
 fn scan_all(volunteer: TestClient, copy_id: Str, labels: Str) {
   for label in labels.split(',') {
@@ -79,5 +79,23 @@ test "an edition with no copies is all gaps, and an unknown one isn't found" wit
     expect outline(anonymous().get("/editions/{edition}/reading")) == ["1 front gap", "1 back gap"]
     expect anonymous().get("/editions/unknown/reading").status() == 404
     expect anonymous().get("/copies/unknown/reading").status() == 404
+  })
+}
+
+test "a browser saves a reading in order, with its substitutes marked" with scenarios {
+  with_server(() => {
+    head = log_in("head")
+    derge = add_edition(head, "Derge", 10)
+    (temple, hermitage) = (add_copy(head, derge, "Temple"), add_copy(head, derge, "Hermitage"))
+    scan_all(head, temple, "2 front legible, 2 back illegible")
+    scan_all(head, hermitage, "10 front legible")
+
+    reading = anonymous().get("/copies/{temple}/reading")
+    images = [2, 3, 18].map(at => anonymous().get(reading.text_at("sides.{at}.scan.url")))
+    expect images.map(image => saved_name(image)) == [
+      "0003_2_front.jpg",
+      "0004_2_back_illegible.jpg",
+      "0019_10_front_substitute-from-{hermitage}.jpg",
+    ]
   })
 }

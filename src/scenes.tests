@@ -56,3 +56,8 @@ pub fn post_scan(volunteer: TestClient, copy_id: Str, label: Str) -> Reply {
   path = "/copies/{copy_id}/scans?leaf={leaf}&side={side}&legibility={legibility}"
   volunteer.call_with_bytes("POST", path, picture("{copy_id} {label}"))
 }
+
+// The name that a browser gives a download, even if the link to it suggests another.
+pub fn saved_name(download: Reply) -> Text {
+  download.header("content-disposition").split('"').get(1) else panic("it has no file name")
+}
