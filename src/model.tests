@@ -2,7 +2,7 @@
 import json { Json }
 import random { Rng }
 import server/scenarios { TestClient, anonymous, power_loss, start }
-import ./scenes { add_copy, add_edition, log_in, new_member, with_server }
+import ./scenes { add_copy, add_edition, log_in, new_member, saved_name, with_server }
 
 type Blocks = derge | narthang
 type Shelf = temple | hermitage | gift | attic
@@ -235,6 +235,18 @@ fn Model.check_images(self) {
   }
 }
 
+// Follows every link in every reading, as a reader would.
+fn Model.check_downloads(self) {
+  for path in @edition_ids.map(id => "/editions/{id}") + @copy_ids.map(id => "/copies/{id}") {
+    for side in fetch<SentReading>("{path}/reading").sides {
+      link = side.scan else continue
+      download = anonymous().get(link.url)
+      expect saved_name(download) == link.file_name
+      expect @saved.any(scan => link.url.starts_with(scan.url) and download.bytes() == scan.image)
+    }
+  }
+}
+
 // ## The actions
 
 fn first_bytes(format: Format) -> List<u8> {
@@ -324,6 +336,7 @@ fn compare_with_model(actions: [Action]) {
   }
 
   model.check_images()
+  model.check_downloads()
 }
 
 test "readings and rescans agree with a plain model" (actions: Actions) with scenarios {
