@@ -31,5 +31,6 @@
 - A librarian can change the role only of someone whom they outrank. The head librarian outranks other librarians.
 - An upload isn't saved if its volunteer is dismissed while it's being sent. It gets 403, or 504 if it goes on for more than about 30 seconds.
 - An account's name proves nothing, even if it's an email address, so a librarian should ask a volunteer which name they signed up with.
+- A link's `file_name` gets 400 unless it has the picture's own extension, and only small letters, digits, `.`, `-` and `_`. The rest of it isn't checked, so it's only as trustworthy as whoever gave out the link.
 - A picture is stored and sent as it was uploaded, with any location that the camera recorded. Only its first bytes are checked, and TIFF isn't accepted.
 - Limits: leaf numbers up to 2,000, 500 irregular leaves and 30 copies in an edition, 10,000 scans in a copy, 100 MB in a scan, and 500 characters in a name.

@@ -40,14 +40,14 @@ That creates the head librarian's account, listens on 127.0.0.1:8080 (`HOST`, `P
 | `POST /copies`, `PATCH` or `DELETE /copies/:id` | librarian | `edition_id`, `name` |
 | `POST /copies/:id/scans?leaf=&side=&legibility=` | volunteer | The body is a JPEG, PNG or WebP. `side` is `front` or `back`, and `legibility` is `legible` or `illegible`. An `idempotency-key` header makes a retry safe |
 | `PATCH` or `DELETE /copies/:id/scans/:scan_id` | its volunteer, or a librarian | `leaf`, `side`, `legibility` |
-| `GET /copies/:id/scans`, `/copies/:id/scans/:scan_id/image` | anyone | The copy's scans, or one's picture |
+| `GET /copies/:id/scans`, `/copies/:id/scans/:scan_id/image` | anyone | The copy's scans, or one's picture. `?file_name=` names the download |
 | `GET /copies/:id/reading` | anyone | That copy, with its damaged places filled from others |
 | `GET /editions/:id/reading` | anyone | The reading with the fewest switches, from whichever copies |
 | `GET /copies/:id/rescans` | anyone | The sides that are `missing` or `illegible`. One `is_urgent` if no copy has it legibly |
 
 A **numbering** runs from `first_leaf` (1 if it's left out) to `last_leaf`. In `irregular_leaves`, `"12.1"` is the first leaf inserted after 12, and `"12-13"` is one leaf that bears both numbers. `skipped_numbers` are on no leaf.
 
-A **reading** has its `main_copy`, counts of `switches`, `substitutes`, `illegible` sides and `gaps`, and its `sides` in order. Each side has a `leaf`, a `side` and a `source`, which is `main`, `substitute` or `gap`. Unless it's a gap, its `scan` has `from_copy`, `legibility`, a `url` to download and a `file_name` to save it under. Those names sort in reading order, and identify substitutes.
+A **reading** has its `main_copy`, counts of `switches`, `substitutes`, `illegible` sides and `gaps`, and its `sides` in order. Each side has a `leaf`, a `side` and a `source`, which is `main`, `substitute` or `gap`. Unless it's a gap, its `scan` has `from_copy`, `legibility`, a `url` to download and the `file_name` that a browser or `curl -OJ` saves it under. Those names sort in reading order, and identify substitutes.
 
 ## What's proved
 
@@ -58,7 +58,7 @@ A **reading** has its `main_copy`, counts of `switches`, `substitutes`, `illegib
 
 **A reading,** from the stored rows to the reply that's about to be written as JSON
 - It has one entry for the front and then one for the back of each leaf, in order.
-- Each scan in it is a stored scan of that side, from a copy of the same edition. Its `url` has that scan's id, and its `legibility` and `from_copy` are as they're stored.
+- Each scan in it is a stored scan of that side, from a copy of the same edition. Its `url` has that scan's id and its `file_name`, and its `legibility` and `from_copy` are as they're stored.
 - A side is a gap only if no such scan is stored, and is illegible only if none is legible.
 - In a copy's reading, that copy is the main one, and gives way only to a more legible scan or where it has none.
 - No other choice of equally good scans switches copies less often.
@@ -81,7 +81,7 @@ The proofs take the server library's word for its tables and for who is calling,
 **Only tested:**
 - That a valid request is accepted, and saves the label or the removal that it asked for, on the scan that it named.
 - Reading and writing labels and JSON, and that a route passes its id to the proved code and sends its answer.
-- That a `url` downloads the picture that was uploaded, and the rest of a file name, including that the names sort in order.
+- That a `url` downloads the picture that was uploaded, under its `file_name`, and the rest of a file name, including that the names sort in order.
 - Choosing the newest of a copy's equally legible scans, and an edition's main copy.
 - Accounts and roles, surviving crashes and bad disks, and the other limits.
 

@@ -149,7 +149,7 @@ fn Model.sent_side(self, at: Int, leaf: Str, face: Face, chosen: Saved?, main: S
     scan: SentDownload {
       from_copy,
       legibility: scan.photo.label.clarity,
-      url: scan.url,
+      url: "{scan.url}?file_name={file_name}",
       file_name,
     },
   }

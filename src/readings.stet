@@ -168,7 +168,7 @@ spec fn Download.presents(self, state: State, chosen: Candidate) -> Bool {
   @from_copy.id == chosen.copy_id
     and @from_copy.is_stored(state)
     and @legibility == chosen.legibility
-    and @url == "/copies/{chosen.copy_id}/scans/{chosen.scan_id}/image"
+    and @url == "/copies/{chosen.copy_id}/scans/{chosen.scan_id}/image?file_name={@file_name}"
 }
 
 spec fn CopyView.is_stored(self, state: State) -> Bool {
@@ -203,17 +203,21 @@ fn side_view(state: State, number: Int, entry: Entry) -> SideView {
     :substitute(_) => :substitute
   }
 
-  scan = entry.source.scan().map(chosen => Download {
-    from_copy: copy_view(state, chosen.copy_id),
-    legibility: chosen.legibility,
-    url: scans.image_url(chosen.copy_id, chosen.scan_id),
-    file_name: file_name(state, number, entry, chosen),
+  scan = entry.source.scan().map(chosen => {
+    name = file_name(state, number, entry, chosen)
+    Download {
+      from_copy: copy_view(state, chosen.copy_id),
+      legibility: chosen.legibility,
+      url: "{scans.image_url(chosen.copy_id, chosen.scan_id)}?file_name={name}",
+      file_name: name,
+    }
   })
 
   SideView { leaf: entry.place.leaf, side: entry.place.side, source, scan }
 }
 
-// These sort in reading order, and still identify a substitute once it's been saved.
+// These sort in reading order, and still identify a substitute once it's been saved. They go in a
+// link as they are, so they keep to the characters of `FileName` in scans.stet.
 fn file_name(state: State, number: Int, entry: Entry, chosen: Candidate) -> Text {
   claim if entry.source is :substitute(_) { result.contains("_substitute-from-{chosen.copy_id}") }
 

@@ -69,7 +69,8 @@ test "a reading follows the librarian's corrections, and a rescan" with scenario
     expect outline(head.get(path)) == ["1-2 front main Temple", "1-2 back gap"]
 
     rescan = post_scan(head, temple, "1-2 front legible")
-    expect head.get(path).text_at("sides.0.scan.url") == rescan.text_at("url")
+    expect head.get(path).text_at("sides.0.scan.url")
+      == "{rescan.text_at("url")}?file_name=0001_1-2_front.jpg"
   })
 }
 

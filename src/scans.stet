@@ -151,9 +151,30 @@ fn format_of(file_type: attachments.FileType) -> ImageFormat {
   }
 }
 
-fn download(_: Anyone, edit out: http.Stream, request: Request, id: Str, scan_id: Str) {
+type FileName = Text
+  where it.size <= 255 and it.bytes.all(byte => byte is 'a'..='z' | '0'..='9' | '.' | '-' | '_'),
+    "must be a file name from a reading"
+
+// A scan's name depends on the reading that it's in, so a reading's links say which to give it.
+data SaveAs is http.Query { file_name: FileName? }
+
+fn download(
+  _: Anyone,
+  edit out: http.Stream,
+  request: Request,
+  id: Str,
+  scan_id: Str,
+  save_as: SaveAs,
+) {
   scan = stored_scan(request, id, scan_id)
-  name = "{scan.place.leaf}-{scan.place.side.name}-copy-{id}.{scan.format.extension}"
+  ending = ".{scan.format.extension}"
+  name: Text = save_as.file_name else "{scan.place.leaf}-{scan.place.side.name}-copy-{id}{ending}"
+
+  // Anyone can write a link, and none may have a browser save an upload as a page or a program.
+  if not name.ends_with(ending) {
+    fail error.bad_request("file_name must have the picture's extension")
+  }
+
   attachments.send(
     request,
     database.upload_folder(),

@@ -22,6 +22,17 @@ test "a volunteer's scan survives a power failure, and anyone can download it" w
   })
 }
 
+test "a link can't have a picture saved as anything but a picture" with scenarios {
+  with_server(() => {
+    head = log_in("head")
+    temple = add_copy(head, add_edition(head, "Derge", 2), "Temple")
+    url = post_scan(head, temple, "1 front legible").text_at("url")
+    for name in ["1.html", "1.jpg.exe", "1.png", "1jpg", "..%2F1.jpg", "1.exe%22.jpg", "1%0A.jpg"] {
+      expect anonymous().get("{url}?file_name={name}").status() == 400
+    }
+  })
+}
+
 test "an upload needs a volunteer, a copy, a whole label and a picture" with scenarios {
   with_server(() => {
     head = log_in("head")
