@@ -94,6 +94,8 @@ fn main() {
         :bytes("image/jpeg", small),
       ).status
     })
+
+    for _ in 0..8 { _ = api.get("/copies/{copies[0]}/rescans") }
   }
 
   largest = picture(100_000_000)
