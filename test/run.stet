@@ -71,6 +71,25 @@ fn upload_path(edition: Edition, copy_id: Str, side: Int, is_legible: Bool) -> U
   "/copies/{copy_id}/scans?leaf={edition.leaves[side / 2]}&side={face}&legibility={legibility}"
 }
 
+// Several readers with no account ask for each list and reading at once, and each has to get it. A
+// read that works at the largest size may still fail at a smaller one, so call this as it grows.
+fn read_everything(api: web.Client, edition_id: Str, copy_id: Str) {
+  reader = web.Client { ..api, auth: none }
+  paths: List<Url> = [
+    "/editions",
+    "/editions/{edition_id}",
+    "/editions/{edition_id}/copies",
+    "/editions/{edition_id}/reading",
+    "/copies/{copy_id}/reading",
+    "/copies/{copy_id}/rescans",
+    "/copies/{copy_id}/scans",
+  ]
+
+  for path in paths {
+    _ = tasks.map_index(4, _ => reader.request(path, web.Request { max_body: 20_000_000 }).status)
+  }
+}
+
 fn main() {
   url = settings.url("URL") else panic("URL isn't set")
   var api = web.Client { site: web.site(url), timeout: 120s }, server = start()
@@ -78,8 +97,8 @@ fn main() {
   api.auth = web.bearer_from_secret(copy token, url)
 
   edition = add_longest_edition(api)
-  copies = List.filled_by(30, i => {
-    fields = json.object().put("edition_id", edition.id).put("name", "Copy {i}")
+  copies = List.filled_by(30, _ => {
+    fields = json.object().put("edition_id", edition.id).put("name", "ཀ".repeat(500))
     api.post_json<Added>("/copies", fields.finish()).id
   })
 
@@ -95,7 +114,7 @@ fn main() {
       ).status
     })
 
-    for _ in 0..8 { _ = api.get("/copies/{copies[0]}/rescans") }
+    read_everything(api, edition.id, copies[0])
   }
 
   largest = picture(100_000_000)
