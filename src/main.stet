@@ -24,8 +24,10 @@ fn add_routes(edit router: http.Router<Text>) {
   copies.add_routes(edit router)
   scans.add_routes(edit router)
 
-  // These look at all of an edition's scans, which can take longer than a request usually may.
-  router.with(http.Options { slow: :cut }, group => {
+  // These look at all of an edition's scans, which can take half a second. Other requests are
+  // served meanwhile. `slow` wouldn't do in place of `cpu`, since it lets a request pass its limit
+  // only inside `database.read`, and not as its reply is written.
+  router.with(http.Options { cpu: 10s }, group => {
     readings.add_routes(edit group)
     rescans.add_routes(edit group)
   })
