@@ -13,7 +13,7 @@
 4. An illegible scan is never chosen when a legible one is available, and there's no gap where there's a scan.
 5. A reading switches copies as seldom as possible.
 6. A side is on a copy's rescan list exactly when that copy has no legible scan of it, and is listed once and in reading order.
-7. A scan that was accepted is never lost or altered, unless its volunteer or a librarian removes it or corrects its label. No change to the catalog does either.
+7. A scan that was accepted is never lost or altered, unless its volunteer or a librarian removes it or corrects its label. No upload or change to the catalog does either.
 8. A numbering is refused exactly when it contradicts itself.
 9. A scan is called unplaced exactly when its label matches no expected side.
 

@@ -72,6 +72,7 @@ A **reading** has its `main_copy`, counts of `switches`, `substitutes`, `illegib
 **Every route's changes,** which are also checked as they're saved
 - Only a librarian changes the catalog, and such a change never removes or alters a scan.
 - Only its volunteer or a librarian removes or relabels a scan. Its picture, format and volunteer never change.
+- An upload never removes or alters another scan.
 - Only a sound numbering is saved, and no copy or scan loses its edition or copy.
 
 The proofs take the server library's word for its tables and for who is calling, and people's word for their labels and for which blocks a copy came from. They're about calls that return, so they don't rule out a request that panics or runs out of time.

@@ -187,6 +187,14 @@ pub State is saved_state.Stored {
       tx.keeps_rule("a change to the catalog leaves every scan as it is", scans_are_spared)
     proved require kept_scans_are_spared
 
+    // A volunteer's rights would otherwise let a rescan erase their earlier scan, which may be the
+    // better one.
+    nothing_is_added = scans.all_changes(before.scans, (_, earlier, _) => earlier is not none)
+    uploads_only_add = nothing_is_added or scans.all_old_rows(before.scans, _ => false)
+    kept_uploads_only_add =
+      tx.keeps_rule("an upload leaves every other scan as it is", uploads_only_add)
+    proved require kept_uploads_only_add
+
     // A request may break these limits. They have messages, so it gets 409.
     tx.guard_rule(
       "a copy has at most 10,000 scans",

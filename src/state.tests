@@ -99,3 +99,19 @@ test "a change to the catalog leaves every scan as it is" {
     state.scans.put(key, Scan { ..scan_by("ann"), place: Place { leaf: :plain(2), side: :front } })
   })
 }
+
+test "an upload leaves every other scan as it is" {
+  earlier = ("temple", "0")
+  later = ("temple", "1")
+  scan = scan_by("ann")
+  expect is_allowed("ann", :volunteer, state => state.scans.put(later, scan))
+  expect not is_allowed("ann", :volunteer, state => {
+    state.scans.put(later, scan)
+    state.scans.remove(earlier)
+  })
+
+  expect not is_allowed("ann", :librarian, state => {
+    state.scans.put(later, scan)
+    state.scans.put(earlier, Scan { ..scan, legibility: :illegible })
+  })
+}
