@@ -89,13 +89,17 @@ pub fn views_of(state: State, copy_id: Str) -> List<ScanView> {
   rows.map((((_, id), scan)) => view(copy_id, id, scan, numbering))
 }
 
-// Whether these are just the copy's scans that no reading has a side for.
+// Whether these are just the copy's scans that no reading has a side for, each as it's stored.
 pub spec fn are_the_unplaced(views: [ScanView], state: State, copy_id: Str) -> Bool {
   if state.numbering_at(copy_id) is some(numbering) and numbering.is_sound() {
-    every id: Text {
+    (every id: Text {
       (any listed in views { listed.id == id })
         == (state.scans.row((copy_id, id)) is some(scan) and not numbering.expects(scan.place))
-    }
+    })
+      and every listed in views {
+        state.scans.row((copy_id, listed.id)) is some(scan)
+          and listed.describes(copy_id, scan, numbering)
+      }
   }
 }
 
