@@ -84,6 +84,9 @@ The proofs take the server library's word for its tables and for who is calling,
 - Reading and writing labels and JSON, and that a route passes its id to the proved code and sends its answer.
 - That a `url` downloads the picture that was uploaded, under its `file_name`, and the rest of a file name, including that the names sort in order.
 - Choosing the newest of a copy's equally legible scans, and an edition's main copy.
+- That no scan is listed twice, and the order of a list of scans.
 - Accounts and roles, surviving crashes and bad disks, and the other limits.
 
 src/model.tests compares the whole of every reading, rescan list and list of scans with a plain model, through HTTP, after each upload, relabeling, removal, renumbering, move and power failure. It runs six long histories every time, as well as generated ones.
+
+slow/fullest-edition.sh fills an edition to its limits through the built server, while several readers ask for every list and reading. It takes a few minutes, so CI doesn't run it.
