@@ -1,13 +1,8 @@
 # Notes
 
 ## Open questions
-- **May a substitute replace a legible side, to save a switch?** "Fills damaged places" suggests no, and "as seldom as possible" suggests yes. So there are two readings. A copy's reading keeps every legible side of that copy, and switches as seldom as that allows. An edition's reading favors no copy, and switches as seldom as possible outright.
-- **Is an illegible scan better than a gap?** We take it to be: if no copy has a legible scan of a side, the reader gets an illegible one, marked as such.
-- **Who is a reader?** We take it to be anyone who can reach the service, with no account. That doesn't suit restricted texts.
-- **What about a leaf that's lost, or too damaged for any photograph?** Nothing records that, so it stays on its copy's rescan list.
-- **Who may appoint a librarian?** Any librarian may, and nothing lists who has a role. So one who has appointed a second account of their own can come back after being dismissed. The alternative is that only the head librarian appoints librarians, or can list them.
-- **What if the head librarian's password gets out?** No route changes a password, and nobody can dismiss a head librarian, not even a second one that the server was started with. The alternative is that the one named at the latest start outranks the others.
-- **How far is a volunteer trusted?** Fully. Their newest "legible" scan displaces anyone's, even if the file is cut short after three bytes, and they can fill a copy or the disk. No reply says who uploaded a scan. The alternatives are to check the whole picture, to give each volunteer a quota, and to show a librarian whose each scan is.
+- **May a new password be the same as the old one?** The ticket refuses only what signing up would, so we accept it. Every earlier token ends, but that password still works, so it's no cure for a leak.
+- **Should a start fail if its new head librarian can't be added,** as when `LIBRARIAN_PASSWORD` is too short? As before, a server that has accounts logs a warning and keeps serving. No role changes, so the earlier head is still the head.
 
 ## Rules that must always hold
 1. Every expected side appears in a reading exactly once and in order, as a scan of that side or as a marked gap.
@@ -19,8 +14,14 @@
 7. A scan that was accepted is never lost or altered, unless its volunteer or a librarian removes it or corrects its label. No upload or change to the catalog does either.
 8. A numbering is refused exactly when it contradicts itself.
 9. A scan is called unplaced exactly when its label matches no expected side.
+10. Nobody becomes a librarian except by a head librarian's appointment or a start with a new name.
+11. Once a password is changed, neither the old password nor an earlier token opens that account, even after a restart.
+12. Only a librarian can learn who uploaded a scan.
 
 ## Other rules
+- There are two readings. A copy's keeps every legible side of that copy, and switches as seldom as that allows. An edition's favors no copy, and switches as seldom as possible outright.
+- An illegible scan, marked as such, is better than a gap.
+- A leaf that's lost, or too damaged for any photograph, stays on its copy's rescan list.
 - Numbering belongs to the blocks, so all of an edition's copies share it. Every leaf has two sides, so a blank side is scanned like any other.
 - `"12-14"` bears 13 too. A second leaf that's numbered 12 is recorded as `"12.1"`: a plain `"12"` among the irregular leaves is accepted, and adds no leaf.
 - A scan of a leaf that bears several numbers may be labeled with any one of them.
@@ -32,7 +33,12 @@
 - A librarian can move a copy to another edition, and its scans go with it.
 - A `PATCH` replaces a list whole, so it has to repeat the irregular leaves that are already recorded.
 - A copy can be deleted only once it has no scans, and an edition only once it has no copies.
-- A librarian can change the role only of someone whom they outrank. The head librarian outranks other librarians.
+- A librarian can change the role only of someone whom they outrank. A head librarian outranks other librarians, but not another head.
+- A librarian who isn't a head gets 403 for appointing a librarian, even if no account has that name. Dismissing someone doesn't dismiss those whom they appointed.
+- A start with a `LIBRARIAN_NAME` that no account has makes that account the only head, and every earlier head an ordinary librarian. Any other start changes no role and no password, so data that already has two heads keeps both.
+- Names that differ only in case are the same account's, at a start too. The list of roles has each as it was typed at sign-up, so "Zoe" comes before "ann".
+- A wrong `old_password` gets 403, and a `new_password` that signing up would refuse gets 400.
+- A volunteer can tell whether a scan is their own, since they may change only those.
 - An upload isn't saved if its volunteer is dismissed while it's being sent. It gets 403, or 504 if it goes on for more than about 30 seconds.
 - When the server is stopped, an upload has about 8 seconds to finish. Otherwise it gets 504, and has to be sent again.
 - An account's name proves nothing, even if it's an email address, so a librarian should ask a volunteer which name they signed up with.
