@@ -32,7 +32,7 @@ That creates the head librarian's account, listens on 127.0.0.1:8080 (`HOST`, `P
 | Route | Who | What |
 |-|-|-|
 | `POST /join`, `/login`, `/logout` | anyone | `name` and `password` get a bearer `token` |
-| `PUT /roles` | librarian | `name`, and `role`: `reader`, `volunteer` or `librarian` |
+| `PUT /roles` | librarian | `name`, and `role`: `reader`, `volunteer` or `librarian`. Only a head librarian appoints a librarian |
 | `GET /editions` | anyone | 200 at a time. Pass a page's `next` as `?from=` |
 | `GET /editions/:id` | anyone | The edition, with its `leaves` in order |
 | `POST /editions`, `PATCH` or `DELETE /editions/:id` | librarian | `title`, `blocks`, `numbering` |

@@ -20,7 +20,7 @@ pub type Volunteer = verbs.HasRole<Text, 1>
 // main sets the server's staff role to a librarian's.
 pub type Librarian = http.Staff<Text>
 
-// The routes and the rules both call these two, so only their claims would notice a mistake in
+// The routes and the rules both call these three, so only their claims would notice a mistake in
 // them.
 pub fn is_by_librarian(tx: Tx) -> Bool {
   claim result == (tx.role > Role.volunteer.rank)
@@ -34,6 +34,14 @@ pub fn may_change_scan(tx: Tx, volunteer_id: Str) -> Bool {
   claim if tx.user_id == volunteer_id { result == (tx.role > Role.reader.rank) }
 
   is_by_librarian(tx) or (tx.role >= Role.volunteer.rank and tx.user_id == volunteer_id)
+}
+
+// Librarians appoint and dismiss volunteers, but only a head librarian appoints a librarian.
+pub fn may_give_rank(tx: Tx, rank: Int) -> Bool {
+  claim if rank > Role.volunteer.rank { result == (tx.role > Role.librarian.rank) }
+  claim if rank <= Role.volunteer.rank { result == is_by_librarian(tx) }
+
+  tx.role >= head_librarian_rank or (is_by_librarian(tx) and rank < Role.librarian.rank)
 }
 
 // A route's caller has already been checked, but the rules' proofs see only what a change tests.

@@ -37,6 +37,10 @@ data Appointment is Json { name: Text, role: Role }
 fn set_role(caller: Librarian, request: Request, appointment: Appointment) -> Response {
   permission = members.as_staff(caller)
   database.write(request, caller, (_, tx) => {
+    if not access.may_give_rank(tx, appointment.role.rank) {
+      fail error.forbidden("only a head librarian appoints a librarian")
+    }
+
     // The server sends no mail, so a name that looks like an address is never confirmed.
     member = error.found(tx.members.any_by_name(appointment.name))
     members.set_role(edit tx, member.id, appointment.role.rank, permission, database)

@@ -17,6 +17,21 @@ test "a librarian appoints and dismisses only those whom they outrank" with scen
   })
 }
 
+test "only a head librarian appoints a librarian" with scenarios {
+  with_server(() => {
+    head = log_in("head")
+    (bob, second) = (new_member(head, "bob", "librarian"), sign_up("second"))
+    for name in ["second", "bob", "nobody"] {
+      expect appoint(bob, name, "librarian").status() == 403
+    }
+
+    expect appoint(second, "nobody", "reader").status() == 403
+    expect appoint(head, "second", "head_librarian").status() == 400
+    expect appoint(head, "second", "librarian").status() == 204
+    expect appoint(second, "nobody", "reader").status() == 404
+  })
+}
+
 test "someone whose name is an email address can be appointed" with scenarios {
   with_server(() => {
     _ = sign_up("ann@example.com")

@@ -195,6 +195,12 @@ pub State is saved_state.Stored {
       tx.keeps_rule("an upload leaves every other scan as it is", uploads_only_add)
     proved require kept_uploads_only_add
 
+    // Otherwise a librarian could appoint a second account, and come back after being dismissed.
+    roles_are_safe = tx.members.new_roles().all(given => access.may_give_rank(tx, given.role))
+    kept_roles_are_safe =
+      tx.keeps_rule("only a head librarian appoints a librarian", roles_are_safe)
+    proved require kept_roles_are_safe
+
     // A request may break these limits. They have messages, so it gets 409.
     tx.guard_rule(
       "a copy has at most 10,000 scans",

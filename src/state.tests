@@ -1,5 +1,6 @@
 // These tests break each rule in `State.rules` on purpose. The routes never do, so nothing else
 // would notice if a rule were weakened or removed.
+import server/members
 import ./access { Role }
 
 const derge = Edition {
@@ -114,4 +115,20 @@ test "an upload leaves every other scan as it is" {
     state.scans.put(later, scan)
     state.scans.put(earlier, Scan { ..scan, legibility: :illegible })
   })
+}
+
+// Returns whether the rules let someone of one rank give another to a new account.
+fn may_give(by_rank: Int, rank: Int) -> Bool {
+  var tx = saved_state.fake_tx("ann", Moment.epoch(), by_rank)
+  member = members.add_account(edit tx, "bo", members.no_password(), database)
+  members.set_role(edit tx, member.id, rank, members.allowed_by_app(), database)
+  saved_state.run_rules(State {}, State {}, edit tx)
+  tx.broken_rule is none
+}
+
+test "only a head librarian appoints a librarian" {
+  role = each(Role.all)
+  expect may_give(access.head_librarian_rank, role.rank)
+  expect may_give(Role.librarian.rank, role.rank) == (role != :librarian)
+  expect not may_give(Role.volunteer.rank, role.rank)
 }
