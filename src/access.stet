@@ -12,7 +12,14 @@ pub table Role | rank: Int {
 }
 
 // The account that the server starts with outranks other librarians, so that it can dismiss them.
+// It isn't a Role, since nobody can be appointed to it.
 pub const head_librarian_rank = 3
+
+pub fn role_name(rank: Int) -> Text {
+  if rank == head_librarian_rank { return "head_librarian" }
+  role = Role.all.first_where(role => role.rank == rank) else panic("no account has such a rank")
+  role.name
+}
 
 // Anyone of at least a volunteer's rank.
 pub type Volunteer = verbs.HasRole<Text, 1>

@@ -9,6 +9,7 @@ import ./state { database }
 
 pub fn add_routes(edit router: http.Router<Text>) {
   router.write("POST /logout", end_session)
+  router.read("GET /roles", list_roles)
   router.write("PUT /roles", set_role)
 
   // These hash a password, so they get a longer time limit.
@@ -29,6 +30,19 @@ fn start_session(_: Anyone<NoLimit>, request: Request) -> Response {
 
 fn end_session(caller: SignedIn<Text>, request: Request) -> Response {
   members.log_out(request, caller, database)
+}
+
+data MemberView is Json { name: Text, role: Text }
+data MemberList is Json { members: List<MemberView> }
+
+// This looks at every account, and anyone can sign up, so it lets other requests run meanwhile.
+fn list_roles(_: Librarian, request: Request) -> MemberList {
+  everyone = database.members()
+  request.compute(() => {
+    trusted = everyone.list().items.filter(member => member.role > Role.reader.rank)
+    views = trusted.map(it => MemberView { name: it.name, role: access.role_name(it.role) })
+    MemberList { members: views.sorted_by(view => view.name[..]) }
+  })
 }
 
 data Appointment is Json { name: Text, role: Role }

@@ -17,7 +17,7 @@ fn set_up_customer(name: Str) -> Customer {
     refused: [(reader, "POST PATCH DELETE /copies/*")],
     staff: [head],
     staff_only: [
-      "PUT /roles",
+      "GET PUT /roles",
       "POST PATCH DELETE /editions/*",
       "POST /copies",
       "PATCH DELETE /copies/:id",

@@ -20,6 +20,15 @@ pub fn appoint(by: TestClient, name: Str, role: Str) -> Reply {
   by.put("/roles", json.object().put("name", name).put("role", role).finish())
 }
 
+data Holder { name: Text, role: Text }
+data Holders is json.Json { members: List<Holder> }
+
+// Returns the list of roles as "ann volunteer, bob librarian". It fails if there's any other field.
+pub fn roles(librarian: TestClient) -> Text {
+  listed = json.decode_strict<Holders>(librarian.get("/roles").body)
+  listed.members.map(it => "{it.name} {it.role}").join(", ")
+}
+
 // Signs someone up, and has the head librarian give them a role.
 pub fn new_member(head: TestClient, name: Str, role: Str) -> TestClient {
   member = sign_up(name)
