@@ -32,6 +32,7 @@ That creates the head librarian's account, listens on 127.0.0.1:8080 (`HOST`, `P
 | Route | Who | What |
 |-|-|-|
 | `POST /join`, `/login`, `/logout` | anyone | `name` and `password` get a bearer `token` |
+| `POST /password` | anyone who's signed in | `old_password` and `new_password` get a new `token`. The old password and all of the account's earlier tokens stop working |
 | `GET /roles` | librarian | `members`: the `name` and `role` of every account above a reader, sorted by name. The role is `volunteer`, `librarian` or `head_librarian` |
 | `PUT /roles` | librarian | `name`, and `role`: `reader`, `volunteer` or `librarian`. Only a head librarian appoints a librarian |
 | `GET /editions` | anyone | 200 at a time. Pass a page's `next` as `?from=` |

@@ -1,5 +1,10 @@
-import server/scenarios { anonymous }
-import ./scenes { appoint, log_in, new_member, roles, sign_up, with_server }
+import json
+import tasks
+import server/scenarios { TestClient, anonymous, as_user, power_loss, start, wait }
+import ./scenes {
+  add_copy, add_edition, appoint, log_in, new_member, post_login, post_password, post_scan, roles,
+  sign_up, with_server,
+}
 
 test "a librarian appoints and dismisses only those whom they outrank" with scenarios {
   with_server(() => {
@@ -67,5 +72,134 @@ test "the list of roles has names as they were typed, in code point order" with 
     var expected = names.map(name => "{name} volunteer")
     expected.insert(3, "head head_librarian")
     expect roles(head) == expected.join(", ")
+  })
+}
+
+// Asks for a librarian's list, which gives 403 to a lesser account and 401 to a stranger.
+fn is_signed_in(client: TestClient) -> Bool {
+  status = client.get("/roles").status()
+  expect status is 200 | 401 | 403
+  status != 401
+}
+
+test "a new password ends the old one and every earlier token, for good" with scenarios {
+  name = each("head", "ann")
+  with_server(() => {
+    (_, bystander) = (sign_up("ann"), sign_up("bo"))
+    earlier = [log_in(name), log_in(name)]
+    changed = post_password(earlier[0], "{name} password", "a better one")
+    expect changed.status() == 200
+    renewed = as_user(name).with_login(changed)
+
+    // A start has the head's first password in its settings, and mustn't bring it back.
+    for _ in 0..2 {
+      expect not earlier.any(is_signed_in) and is_signed_in(renewed) and is_signed_in(bystander)
+      expect post_login(name, "{name} password").status() == 401
+      expect post_password(earlier[1], "a better one", "a thief's own").status() == 401
+      expect post_login(name, "a better one").status() == 200
+      expect renewed.get("/roles").status() == if name == "head" { 200 } else { 403 }
+      power_loss()
+      start([])
+    }
+  })
+}
+
+test "a change of password that's refused changes nothing" with scenarios {
+  with_server(() => {
+    tokens = [sign_up("ann"), log_in("ann")]
+    expect post_password(anonymous(), "ann password", "a better one").status() == 401
+    for wrong in ["a wrong one", "head password", ""] {
+      expect post_password(tokens[0], wrong, "a better one").status() == 403
+    }
+
+    for body in [`{"new_password":"a better one"}`, `{"old_password":"ann password"}`] {
+      expect tokens[0].post("/password", body).status() == 400
+    }
+
+    for weak in ["", "short", "ཀཁགངཅཆཇ", "password", "long one ".repeat(456)] {
+      joining = json.object().put("name", "bo").put("password", weak)
+      expect anonymous().post("/join", joining.finish()).status() == 400
+      expect post_password(tokens[0], "ann password", weak).status() == 400
+    }
+
+    expect tokens.all(is_signed_in) and post_login("ann", "ann password").status() == 200
+    expect post_login("ann", "a better one").status() == 401
+  })
+}
+
+test "repeating an earlier request doesn't get round a new password" with scenarios {
+  with_server(() => {
+    (joiner, visitor) = (
+      anonymous().with_header("idempotency-key", "a"),
+      anonymous().with_header("idempotency-key", "b"),
+    )
+    login = `{"name":"ann","password":"ann password"}`
+    ann = as_user("ann").with_login(joiner.post("/join", login)).with_header("idempotency-key", "c")
+    expect visitor.post("/login", login).status() == 200
+    expect post_password(ann, "ann password", "a better one").status() == 200
+
+    expect joiner.post("/join", login).status() == 409
+    expect visitor.post("/login", login).status() == 401
+    expect post_password(ann, "ann password", "a better one").status() == 401
+  })
+}
+
+// A thief who has the old password keeps logging in, and tries to change it first.
+test "of those who race for an account, only the one who changed its password keeps it"
+    with scenarios {
+  with_server(() => {
+    rivals = [sign_up("ann"), log_in("ann")]
+    (changes, logins) = simulate(
+      only: [],
+      () => tasks.all(
+        () => tasks.map_index(2, i => post_password(rivals[i], "ann password", "new password {i}")),
+        () => tasks.map_index(3, _ => post_login("ann", "ann password")),
+      ),
+    )
+
+    expect changes.count(change => change.status() == 200) == 1
+    for i, change in changes {
+      has_won = change.status() == 200
+      expect (post_login("ann", "new password {i}").status() == 200) == has_won
+      if has_won { expect is_signed_in(as_user("ann").with_login(change)) }
+    }
+
+    expect not rivals.any(is_signed_in)
+    for login in logins {
+      expect login.status() == 401 or not is_signed_in(as_user("ann").with_login(login))
+    }
+  })
+}
+
+test "whatever fails, the old password and the old token end together" with scenarios {
+  with_server(() => {
+    ann = sign_up("ann")
+    changed = simulate(() => post_password(ann, "ann password", "a better one"))
+    power_loss()
+    start([])
+
+    is_changed = post_login("ann", "a better one").status() == 200
+    expect is_changed or changed.end is not :status(200)
+    expect is_signed_in(ann) != is_changed
+    expect post_login("ann", "ann password").status() == if is_changed { 401 } else { 200 }
+  })
+}
+
+test "an upload that's under way with an earlier token isn't saved" with scenarios {
+  with_server(() => {
+    head = log_in("head")
+    thief = new_member(head, "ann", "volunteer").with_slow_body(10s)
+    (ann, temple) = (log_in("ann"), add_copy(head, add_edition(head, "Derge", 2), "Temple"))
+    (upload, changed) = tasks.all(
+      () => post_scan(thief, temple, "1 front legible"),
+      () => {
+        wait(1s)
+        post_password(ann, "ann password", "a better one")
+      },
+    )
+
+    expect changed.status() == 200
+    expect upload.status() == 401
+    expect head.get("/copies/{temple}/scans").int_at("scans.size") == 0
   })
 }

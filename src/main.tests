@@ -3,11 +3,17 @@ import tasks
 import server/access_test { Customer }
 import server/request_search
 import server/scenarios { anonymous }
-import ./scenes { add_copy, add_edition, log_in, new_member, post_scan, sign_up, with_server }
+import ./scenes {
+  add_copy, add_edition, log_in, new_member, post_password, post_scan, sign_up, with_server,
+}
 
 fn set_up_customer(name: Str) -> Customer {
   head = log_in("head")
-  (volunteer, reader) = (new_member(head, name, "volunteer"), sign_up("{name}-reader"))
+  (volunteer, newcomer) = (new_member(head, name, "volunteer"), sign_up("{name}-reader"))
+
+  // This keeps the same password, so that the search can replay the request and have it succeed.
+  password = "{name}-reader password"
+  reader = newcomer.with_login(post_password(newcomer, password, password))
   edition = add_edition(head, name, 6)
   irregular = `{"numbering":{"irregular_leaves":["1.1","2-3"],"skipped_numbers":[4,5]}}`
   _ = head.patch("/editions/{edition}", irregular)

@@ -16,6 +16,15 @@ pub fn sign_up(name: Str) -> TestClient { enter("/join", name) }
 
 pub fn log_in(name: Str) -> TestClient { enter("/login", name) }
 
+pub fn post_login(name: Str, password: Str) -> Reply {
+  anonymous().post("/login", json.object().put("name", name).put("password", password).finish())
+}
+
+pub fn post_password(member: TestClient, old_password: Str, new_password: Str) -> Reply {
+  fields = json.object().put("old_password", old_password).put("new_password", new_password)
+  member.post("/password", fields.finish())
+}
+
 pub fn appoint(by: TestClient, name: Str, role: Str) -> Reply {
   by.put("/roles", json.object().put("name", name).put("role", role).finish())
 }
