@@ -27,6 +27,18 @@ That creates the head librarian's account, listens on 127.0.0.1:8080 (`HOST`, `P
     curl -s $S/copies/$COPY/rescans
     curl -s $S/copies/$COPY/reading
 
+## If the head librarian's password is lost or leaked
+
+Start the server on the same data with a name that no account has:
+
+    LIBRARIAN_NAME=tashi LIBRARIAN_PASSWORD='a new long password' tmp/main
+
+1. Log in as tashi, and see that `GET /roles` has tashi as the only `head_librarian`. If it doesn't, the name was taken or the password was refused, and nothing has changed, so start again with another.
+2. The earlier head is now an ordinary librarian, whose password and tokens still work and can still remove scans. Dismiss that account at once, by giving it the role `reader`.
+3. Dismiss anyone else in `GET /roles` whom you don't know, since a thief may have appointed them.
+
+A head who can still log in may instead change a leaked password with `POST /password`, and then do step 3. A start with a name that an account already has, or with none, changes no role and no password.
+
 ## Routes
 
 | Route | Who | What |

@@ -11,7 +11,7 @@ pub table Role | rank: Int {
   librarian    | 2
 }
 
-// The account that the server starts with outranks other librarians, so that it can dismiss them.
+// The account that a start of the server adds outranks other librarians, so it can dismiss them.
 // It isn't a Role, since nobody can be appointed to it.
 pub const head_librarian_rank = 3
 

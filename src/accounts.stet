@@ -5,7 +5,7 @@ import server/account
 import server/http { Anyone, NoLimit, Request, Response, SignedIn }
 import server/members
 import server/verbs { Verbs }
-import ./access { Librarian, Role }
+import ./access { Librarian, Role, head_librarian_rank }
 import ./state { database }
 
 pub fn add_routes(edit router: http.Router<Text>) {
@@ -19,6 +19,26 @@ pub fn add_routes(edit router: http.Router<Text>) {
     group.write("POST /login", start_session)
     group.write("POST /password", change_password)
   })
+}
+
+// Does nothing unless LIBRARIAN_NAME is a name that no account has. The earlier heads step down in
+// the change that adds the new one, so a crash can't leave the library with both, or with neither.
+pub fn add_head_librarian() {
+  members.add_admin_from_env_with(
+    "LIBRARIAN_NAME",
+    "LIBRARIAN_PASSWORD",
+    database,
+    role: head_librarian_rank,
+    (draft, head) => {
+      // One head doesn't outrank another. What allows this is being able to start the server.
+      permission = members.allowed_by_app()
+      for member in draft.tx.members.list().items {
+        if member.role == head_librarian_rank and member.id != head.id {
+          members.set_role(edit draft.tx, member.id, Role.librarian.rank, permission, database)
+        }
+      }
+    },
+  )
 }
 
 // server/members limits the rate of these two itself.

@@ -9,7 +9,7 @@ import server/config
 import server/http
 import server/members
 import server/saved_state
-import ./access { Role, head_librarian_rank }
+import ./access { Role }
 import ./accounts
 import ./copies
 import ./editions
@@ -55,13 +55,7 @@ pub fn main() {
   // Check the settings first, since opening the data may upgrade it, and that can't be undone.
   http_config.validate(host)
   with saved_state.Store = database.open(saved_state.Options { files }) {
-    members.add_admin_from_env(
-      "LIBRARIAN_NAME",
-      "LIBRARIAN_PASSWORD",
-      database,
-      role: head_librarian_rank,
-    )
-
+    accounts.add_head_librarian()
     cores.each(config.core_count(port), _ => {
       http.serve(
         host,

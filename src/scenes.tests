@@ -1,11 +1,15 @@
 // Steps for the tests that run the real server on a simulated network, disk and clock.
 import json
-import server/scenarios { Reply, TestClient, anonymous, as_user }
+import server/scenarios { Reply, TestClient, anonymous, as_user, start }
 import ./main
 
 pub fn with_server(scene: fn()) {
   settings = ["LIBRARIAN_NAME=head", "LIBRARIAN_PASSWORD=head password"]
   scenarios.run(main.main, settings: settings, scene)
+}
+
+pub fn start_with_head(name: Str, password: Str) {
+  start(["LIBRARIAN_NAME={name}", "LIBRARIAN_PASSWORD={password}"])
 }
 
 fn enter(route: Str, name: Str) -> TestClient {
