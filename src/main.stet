@@ -17,12 +17,14 @@ import ./readings
 import ./rescans
 import ./scans
 import ./state { database }
+import ./uploads
 
 fn add_routes(edit router: http.Router<Text>) {
   accounts.add_routes(edit router)
   editions.add_routes(edit router)
   copies.add_routes(edit router)
   scans.add_routes(edit router)
+  uploads.add_routes(edit router)
 
   // These look at all of an edition's scans, which can take half a second. Other requests are
   // served meanwhile. `slow` wouldn't do in place of `cpu`, since it lets a request pass its limit

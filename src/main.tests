@@ -26,6 +26,7 @@ fn set_up_customer(name: Str) -> Customer {
       "GET PUT /roles",
       "POST PATCH DELETE /editions/*",
       "POST /copies",
+      "GET /copies/:id/uploads",
       "PATCH DELETE /copies/:id",
     ],
   }

@@ -125,6 +125,18 @@ data SentReading is Json {
 
 data SentScan { id: Text, leaf: Text, side: Face, legibility: Clarity, is_placed: Bool, url: Text }
 data SentScans is Json { scans: List<SentScan> }
+
+data SentUpload {
+  id: Text,
+  leaf: Text,
+  side: Face,
+  legibility: Clarity,
+  is_placed: Bool,
+  url: Text,
+  uploaded_by: Text,
+}
+
+data SentUploads is Json { scans: List<SentUpload> }
 data SentRescan { leaf: Text, side: Face, reason: Text, is_urgent: Bool }
 data SentRescans is Json { rescans: List<SentRescan>, unplaced_scans: List<SentScan> }
 
@@ -199,6 +211,14 @@ fn Model.sent_scans(self, shelf: Shelf) -> List<SentScan> {
   })
 }
 
+fn Model.sent_uploads(self, shelf: Shelf) -> List<SentUpload> {
+  @sent_scans(shelf).map(scan => {
+    SentScan { id, leaf, side, legibility, is_placed, url } = scan
+    saved = @saved.first_where(it => it.id == id) else panic("it was saved")
+    SentUpload { id, leaf, side, legibility, is_placed, url, uploaded_by: saved.photo.by.name }
+  })
+}
+
 fn Model.sent_rescans(self, shelf: Shelf) -> SentRescans {
   blocks = @blocks[Int(shelf)]
   var rescans = List<SentRescan>()
@@ -214,7 +234,7 @@ fn Model.sent_rescans(self, shelf: Shelf) -> SentRescans {
   SentRescans { rescans, unplaced_scans: @sent_scans(shelf).filter(it => not it.is_placed) }
 }
 
-fn Model.check_replies(self) {
+fn Model.check_replies(self, head: TestClient) {
   for blocks in Blocks.all {
     @check_reading("/editions/{@edition_ids[Int(blocks)]}/reading", blocks, none)
   }
@@ -224,6 +244,8 @@ fn Model.check_replies(self) {
     @check_reading("{path}/reading", @blocks[Int(shelf)], shelf)
     expect fetch<SentScans>("{path}/scans").scans == @sent_scans(shelf)
     expect fetch<SentRescans>("{path}/rescans") == @sent_rescans(shelf)
+    uploads = json.decode_strict<SentUploads>(head.get("{path}/uploads").body)
+    expect uploads.scans == @sent_uploads(shelf)
   }
 }
 
@@ -332,7 +354,7 @@ fn compare_with_model(actions: [Action]) {
 
   for action in actions {
     model.act(people, action)
-    model.check_replies()
+    model.check_replies(head)
   }
 
   model.check_images()
