@@ -64,6 +64,8 @@ A **numbering** runs from `first_leaf` (1 if it's left out) to `last_leaf`. In `
 
 A **reading** has its `main_copy`, counts of `switches`, `substitutes`, `illegible` sides and `gaps`, and its `sides` in order. Each side has a `leaf`, a `side` and a `source`, which is `main`, `substitute` or `gap`. Unless it's a gap, its `scan` has `from_copy`, `legibility`, a `url` to download and the `file_name` that a browser or `curl -OJ` saves it under. Those names sort in reading order, and identify substitutes.
 
+**Volunteers are trusted.** They have no quota, and a picture isn't checked past its first bytes, so a broken file that's labeled legible takes the place of an earlier, good scan in a reading. The copy's list of uploads says who sent it. Removing the broken scan, or relabeling it illegible, brings the earlier one back.
+
 ## What's proved
 
 **The numbering**
