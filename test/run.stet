@@ -24,6 +24,8 @@ data Reading is Json {
 
 data Rescans is Json { rescans: List<Side> }
 data Scans is Json { scans: List<Side> }
+data Upload { uploaded_by: Text }
+data Uploads is Json { scans: List<Upload> }
 
 const librarian = Login { name: "head", password: "a long password" }
 
@@ -88,6 +90,9 @@ fn read_everything(api: web.Client, edition_id: Str, copy_id: Str) {
   for path in paths {
     _ = tasks.map_index(4, _ => reader.request(path, web.Request { max_body: 20_000_000 }).status)
   }
+
+  // Only a librarian may ask for this one.
+  _ = tasks.map_index(4, _ => api.get_json<Uploads>("/copies/{copy_id}/uploads").scans.size)
 }
 
 fn main() {
@@ -144,6 +149,8 @@ fn main() {
     "the rescans are wrong",
   )
   check(api.get_json<Scans>("/copies/{copies[0]}/scans").scans.size == 10_000, "scans are lost")
+  uploads = api.get_json<Uploads>("/copies/{copies[0]}/uploads").scans
+  check(uploads.count(it => it.uploaded_by == librarian.name) == 10_000, "uploaders are lost")
   image =
     api.request("/copies/{copies[0]}/scans/{last.id}/image", web.Request { max_body: 200_000_000 })
   check(image.body == largest, "the largest image changed")
