@@ -80,6 +80,8 @@ data Appointment is Json { name: Text, role: Role }
 
 // The library refuses this unless the caller outranks the member.
 fn set_role(caller: Librarian, request: Request, appointment: Appointment) -> Response {
+  claim before members.set_role(_, _, rank, _, _) { access.may_give_rank(_, rank) returned true }
+
   permission = members.as_staff(caller)
   database.write(request, caller, (_, tx) => {
     if not access.may_give_rank(tx, appointment.role.rank) {

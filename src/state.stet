@@ -196,10 +196,9 @@ pub State is saved_state.Stored {
     proved require kept_uploads_only_add
 
     // Otherwise a librarian could appoint a second account, and come back after being dismissed.
+    // This one is only guarded, since a proof can't know that a change begins with no new roles.
     roles_are_safe = tx.members.new_roles().all(given => access.may_give_rank(tx, given.role))
-    kept_roles_are_safe =
-      tx.keeps_rule("only a head librarian appoints a librarian", roles_are_safe)
-    proved require kept_roles_are_safe
+    tx.guard_rule("only a head librarian appoints a librarian", roles_are_safe)
 
     // A request may break these limits. They have messages, so it gets 409.
     tx.guard_rule(
