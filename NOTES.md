@@ -35,9 +35,10 @@
 - A copy can be deleted only once it has no scans, and an edition only once it has no copies.
 - A librarian can change the role only of someone whom they outrank. A head librarian outranks other librarians, but not another head.
 - A librarian who isn't a head gets 403 for appointing a librarian, even if no account has that name. Dismissing someone doesn't dismiss those whom they appointed.
-- A start with a `LIBRARIAN_NAME` that no account has makes that account the only head, and every earlier head an ordinary librarian. Any other start changes no role and no password, so data that already has two heads keeps both.
+- Data that already has two heads keeps both until a start with a new name, which makes each of them an ordinary librarian.
 - Names that differ only in case are the same account's, at a start too. The list of roles has each as it was typed at sign-up, so "Zoe" comes before "ann".
 - A wrong `old_password` gets 403, and a `new_password` that signing up would refuse gets 400.
+- An upload that's still being sent when its account's password changes isn't saved.
 - A volunteer can tell whether a scan is their own, since they may change only those.
 - An upload isn't saved if its volunteer is dismissed while it's being sent. It gets 403, or 504 if it goes on for more than about 30 seconds.
 - When the server is stopped, an upload has about 8 seconds to finish. Otherwise it gets 504, and has to be sent again.

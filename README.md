@@ -92,9 +92,13 @@ A **reading** has its `main_copy`, counts of `switches`, `substitutes`, `illegib
 - An upload never removes or alters another scan.
 - Only a sound numbering is saved, and no copy or scan loses its edition or copy.
 
+**Trust**
+- `PUT /roles` makes someone a librarian only if a head librarian is calling.
+- Only staff can ask for a copy's uploads. That staff means librarians and their head is only tested.
+
 The proofs take the server library's word for its tables and for who is calling, and people's word for their labels and for which blocks a copy came from. They're about calls that return, so they don't rule out a request that panics or runs out of time.
 
-**Only checked as a change is saved:** the limits of 30 copies in an edition and 10,000 scans in a copy.
+**Only checked as a change is saved:** that no other change makes a librarian unless it's a head's, as a start with a new name is, and the limits of 30 copies in an edition and 10,000 scans in a copy.
 
 **Only tested:**
 - That a valid request is accepted, and saves the label or the removal that it asked for, on the scan that it named.
@@ -102,8 +106,11 @@ The proofs take the server library's word for its tables and for who is calling,
 - That a `url` downloads the picture that was uploaded, under its `file_name`, and the rest of a file name, including that the names sort in order.
 - Choosing the newest of a copy's equally legible scans, and an edition's main copy.
 - That no scan is listed twice, and the order of a list of scans.
-- Accounts and roles, surviving crashes and bad disks, and the other limits.
+- That a new password ends the old one and every earlier token, even across a restart, a crash, a race or a repeated request.
+- What a start does to the heads, and what's in the list of roles.
+- That the list of uploads names the right accounts, and that no other reply names an uploader.
+- The rest of accounts and roles, surviving crashes and bad disks, and the other limits.
 
-src/model.tests compares the whole of every reading, rescan list and list of scans with a plain model, through HTTP, after each upload, relabeling, removal, renumbering, move and power failure. It runs six long histories every time, as well as generated ones.
+src/model.tests compares the whole of every reading, rescan list, list of scans and list of uploads with a plain model, through HTTP, after each upload, relabeling, removal, renumbering, move and power failure. It runs six long histories every time, as well as generated ones.
 
 slow/fullest-edition.sh fills an edition to its limits through the built server, while several readers ask for every list and reading. It takes a few minutes, so CI doesn't run it.
