@@ -1,8 +1,7 @@
 # Notes
 
 ## Open questions
-- **May a new password be the same as the old one?** The ticket refuses only what signing up would, so we accept it. Every earlier token ends, but that password still works, so it's no cure for a leak.
-- **Should a start fail if its new head librarian can't be added,** as when `LIBRARIAN_PASSWORD` is too short? As before, a server that has accounts logs a warning and keeps serving. No role changes, so the earlier head is still the head.
+None.
 
 ## Rules that must always hold
 1. Every expected side appears in a reading exactly once and in order, as a scan of that side or as a marked gap.
@@ -17,9 +16,14 @@
 10. Nobody becomes a librarian except by a head librarian's appointment or a start with a new name.
 11. Once a password is changed, neither the old password nor an earlier token opens that account, even after a restart.
 12. Only a librarian can learn who uploaded a scan.
+13. Until it's withdrawn, a publication gives the same sides, marks and pictures, whatever anyone does, and across restarts.
+14. A publication always has exactly its edition's expected sides, and its pictures are scans of those sides from that edition's copies.
+15. A page shows exactly its reading's sides, in order, and never a substitute without its copy's name.
+
+Rules 4 and 5 are about the moment that a reading is assembled. A publication keeps that moment's choices, and `improvable` counts the sides where rule 4 would now choose better.
 
 ## Other rules
-- There are two readings. A copy's keeps every legible side of that copy, and switches as seldom as that allows. An edition's favors no copy, and switches as seldom as possible outright.
+- There are two live readings. A copy's keeps every legible side of that copy, and switches as seldom as that allows. An edition's favors no copy, and switches as seldom as possible outright.
 - An illegible scan, marked as such, is better than a gap.
 - A leaf that's lost, or too damaged for any photograph, stays on its copy's rescan list.
 - Numbering belongs to the blocks, so all of an edition's copies share it. Every leaf has two sides, so a blank side is scanned like any other.
@@ -30,14 +34,21 @@
 - A switch is a side from another copy than the scan before it. A gap neither makes nor hides one.
 - Legibility comes before switches. Where every scan of a side is illegible, a copy's reading uses its own if it has one.
 - The main copy of an edition's reading is the one that supplies the most sides, or on a tie the one that comes first.
-- A librarian can move a copy to another edition, and its scans go with it.
+- A librarian can move a copy to another edition, unless a publication relies on it, and its scans go with it.
 - A `PATCH` replaces a list whole, so it has to repeat the irregular leaves that are already recorded.
-- A copy can be deleted only once it has no scans, and an edition only once it has no copies.
+- A copy can be deleted only once it has no scans, and an edition only once it has no copies. If a publication is in the way too, the 409 is about the publication.
+- Where several publications are in the way of a change, its 409 gives the oldest one's id. A change that's invalid anyway gets its 400 first.
+- Any change to the label of a published scan is refused, even from `"12"` to `"12-13"` for the same leaf.
+- A published edition's title and blocks can still be corrected, and its pages show the new ones. Its numbering can be reworded, so long as the leaves stay the same.
+- A `copy_id` or an `edition_id` that's null counts as left out. Two publications may have the same title, and a title can't be changed.
+- Any librarian can withdraw any publication, and it outlasts the dismissal of whoever published it.
 - A librarian can change the role only of someone whom they outrank. A head librarian outranks other librarians, but not another head.
 - A librarian who isn't a head gets 403 for appointing a librarian, even if no account has that name. Dismissing someone doesn't dismiss those whom they appointed.
 - Data that already has two heads keeps both until a start with a new name, which makes each of them an ordinary librarian.
 - Names that differ only in case are the same account's, at a start too. The list of roles has each as it was typed at sign-up, so "Zoe" comes before "ann".
 - A wrong `old_password` gets 403, and a `new_password` that signing up would refuse gets 400.
+- A new password may be the same as the old one. Every earlier token ends, but that password still works, so it's no cure for a leak.
+- If a start's new head librarian can't be added, as when `LIBRARIAN_PASSWORD` is too short, a server that has accounts logs a warning and keeps serving. No role changes.
 - An upload that's still being sent when its account's password changes isn't saved.
 - A volunteer can tell whether a scan is their own, since they may change only those.
 - An upload isn't saved if its volunteer is dismissed while it's being sent. It gets 403, or 504 if it goes on for more than about 30 seconds.
@@ -45,4 +56,4 @@
 - An account's name proves nothing, even if it's an email address, so a librarian should ask a volunteer which name they signed up with.
 - A link's `file_name` gets 400 unless it has the picture's own extension, and only small letters, digits, `.`, `-` and `_`. The rest of it isn't checked, so it's only as trustworthy as whoever gave out the link.
 - A picture is stored and sent as it was uploaded, with any location that the camera recorded. Only its first bytes are checked, and TIFF isn't accepted.
-- Limits: leaf numbers up to 2,000, 500 irregular leaves and 30 copies in an edition, 10,000 scans in a copy, 100 MB in a scan, and 500 characters in a title or the name of a copy or its blocks. An account's name has at most 64 bytes, which is 21 Tibetan characters.
+- Limits: leaf numbers up to 2,000, 500 irregular leaves, 30 copies and 20 publications in an edition, 10,000 scans in a copy, 100 MB in a scan, and 500 characters in a title or the name of a copy or its blocks. An account's name has at most 64 bytes, which is 21 Tibetan characters.
