@@ -3,7 +3,7 @@ import server/attachments
 import server/saved_state { Tx }
 import server/store
 import ./access
-import ./assembly { Candidate }
+import ./assembly { Candidate, Reading }
 import ./leaf { Legibility, Place }
 import ./numbering { Numbering }
 
@@ -38,10 +38,35 @@ pub data Scan {
   format: ImageFormat,
 }
 
+// A reading as it was when a librarian published it. It has its copies' ids and not their names, so
+// that it follows a renaming.
+pub data Publication { title: Name, edition_id: Text, reading: Reading }
+
+// These find the publications that rely on an edition, a copy or a scan.
+pub data PublicationIndexes {
+  edition: store.Index<Text>,
+  printing: store.Index<Text>,
+  scan: store.Index<(Text, Text)>,
+}
+
+pub PublicationIndexes is store.Indexes<Text, Publication> {
+  fn add_keys(edit self, _id: Text, publication: Publication) {
+    @edition.add(publication.edition_id)
+    if publication.reading.main_copy_id is some(id) { @printing.add(id) }
+    for entry in publication.reading.entries {
+      scan = entry.source.scan() else continue
+      @printing.add(scan.copy_id)
+      @scan.add((scan.copy_id, scan.scan_id))
+    }
+  }
+}
+
 pub type State {
   pub editions: store.Table<Text, Edition> = store.Table(),
   pub copies: store.Table<Text, Printing, store.InMemory, CopyIndexes> = store.Table(),
   pub scans: store.Table<(Text, Text), Scan> = store.Table(),  // by copy and id
+  pub publications: store.Table<Text, Publication, store.InMemory, PublicationIndexes> =
+    store.Table(),
 }
 
 pub State is store.Tables
@@ -112,6 +137,28 @@ fn State.candidates_in(self, id: Str) -> List<Candidate> {
   })
 }
 
+// Whether a publication has just its edition's sides, filled by stored scans of them from that
+// edition's copies.
+fn State.supports(self, publication: Publication) -> Bool {
+  Publication { edition_id, reading, .. } = publication
+  edition = @editions.get(edition_id) else return false
+  reading.entries.map(entry => entry.place) == edition.numbering.places()
+    and (reading.main_copy_id is not some(id) or @is_copy_of(edition_id, id))
+    and reading.entries.all(entry => {
+      chosen = entry.source.scan() else return true
+      scan = @scans.get((chosen.copy_id, chosen.scan_id)) else return false
+      @is_copy_of(edition_id, chosen.copy_id)
+        and scan.place == chosen.place
+        and scan.legibility == chosen.legibility
+        and scan.place.side == entry.place.side
+        and entry.place.leaf.labels().has(scan.place.leaf)
+    })
+}
+
+fn State.is_copy_of(self, edition_id: Str, copy_id: Str) -> Bool {
+  @copies.get(copy_id) is some(printing) and printing.edition_id == edition_id
+}
+
 pub const database = saved_state.Database<State>.new()
 
 pub State is saved_state.Stored {
@@ -121,7 +168,7 @@ pub State is saved_state.Stored {
   // This runs after every change, whichever route made it. If a rule is broken, nothing is saved.
   fn rules(before: State, after: State, edit tx: Tx) {
     // A new table won't compile until it's listed here.
-    State { editions, copies, scans } = after
+    State { editions, copies, scans, publications } = after
 
     is_librarian = access.is_by_librarian(tx)
     catalog_is_safe = editions.all_changes(before.editions, (_, _, _) => is_librarian)
@@ -195,6 +242,44 @@ pub State is saved_state.Stored {
       tx.keeps_rule("an upload leaves every other scan as it is", uploads_only_add)
     proved require kept_uploads_only_add
 
+    only_librarians_publish =
+      publications.all_changes(before.publications, (_, _, _) => is_librarian)
+    tx.guard_rule("only a librarian publishes or withdraws", only_librarians_publish)
+
+    publications_are_fixed = publications.all_changes(before.publications, (_, earlier, later) => {
+      earlier is none or later is none
+    })
+
+    tx.guard_rule("a publication never changes", publications_are_fixed)
+
+    new_ones_fit = publications.all_changes(before.publications, (_, _, later) => {
+      later is not some(publication) or after.supports(publication)
+    })
+
+    tx.guard_rule("a new publication has its edition's sides and scans", new_ones_fit)
+
+    published_scans_stay = scans.all_changes(before.scans, (key, earlier, _) => {
+      earlier is none or publications.count_by(it => it.scan, key) == 0
+    })
+
+    tx.guard_rule("a published scan stays as it is", published_scans_stay)
+
+    published_copies_stay = copies.all_changes(before.copies, (id, earlier, later) => {
+      earlier is none
+        or earlier?.edition_id == later?.edition_id
+        or publications.count_by(it => it.printing, id) == 0
+    })
+
+    tx.guard_rule("a published copy stays in its edition", published_copies_stay)
+
+    published_leaves_stay = editions.all_changes(before.editions, (id, earlier, later) => {
+      was = earlier else return true
+      publications.count_by(it => it.edition, id) == 0
+        or (later is some(now) and now.numbering.leaves() == was.numbering.leaves())
+    })
+
+    tx.guard_rule("a published edition keeps its leaves", published_leaves_stay)
+
     // Otherwise a librarian could appoint a second account, and come back after being dismissed.
     // This one is only guarded, since a proof can't know that a change begins with no new roles.
     roles_are_safe = tx.members.new_roles().all(given => access.may_give_rank(tx, given.role))
@@ -211,6 +296,16 @@ pub State is saved_state.Stored {
       "an edition has at most 30 copies",
       copies.all_new_values(before.copies, it => it.edition_id, id => after.copy_count(id) <= 30),
       message: "An edition can have at most 30 copies.",
+    )
+
+    tx.guard_rule(
+      "an edition has at most 20 publications",
+      publications.all_new_values(
+        before.publications,
+        it => it.edition_id,
+        id => publications.count_by(it => it.edition, id) <= 20,
+      ),
+      message: "An edition can have at most 20 publications.",
     )
   }
 }

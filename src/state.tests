@@ -21,12 +21,20 @@ fn scan_by(volunteer_id: Str) -> Scan {
   }
 }
 
+fn small_library() -> State {
+  var state = State {}
+  state.editions.put("derge", derge)
+  state.copies.put("temple", temple)
+  state.scans.put(("temple", "0"), scan_by("ann"))
+  state
+}
+
 // Returns whether the rules let this member make this edit to a small library.
 fn is_allowed(member: Str, role: Role, make_edit: fn(edit State)) -> Bool {
-  var before = State {}
-  before.editions.put("derge", derge)
-  before.copies.put("temple", temple)
-  before.scans.put(("temple", "0"), scan_by("ann"))
+  is_allowed_in(small_library(), member, role, make_edit)
+}
+
+fn is_allowed_in(before: State, member: Str, role: Role, make_edit: fn(edit State)) -> Bool {
   var after = copy before, tx = saved_state.fake_tx(member, Moment.epoch(), role.rank)
   make_edit(edit after)
   saved_state.run_rules(before, after, edit tx)
@@ -131,4 +139,107 @@ test "only a head librarian appoints a librarian" {
   expect may_give(access.head_librarian_rank, role.rank)
   expect may_give(Role.librarian.rank, role.rank) == (role != :librarian)
   expect not may_give(Role.volunteer.rank, role.rank)
+}
+
+// ## Publications
+
+// Gift's reading. Gift has no scans, so Temple's 1 front is a substitute and the rest are gaps.
+fn retreat() -> Publication {
+  scans = small_library().candidates("derge")
+  reading = assembly.assemble(derge.numbering.places(), scans, "gift")
+  Publication { title: "Winter retreat", edition_id: "derge", reading }
+}
+
+// It also has a scan, a copy and an edition that the publication doesn't rely on.
+fn published_library() -> State {
+  var state = small_library()
+  state.editions.put("narthang", Edition { ..derge, blocks: "Narthang" })
+  for id in ["gift", "spare"] { state.copies.put(id, temple) }
+  state.copies.put("foreign", Printing { ..temple, edition_id: "narthang" })
+  for key in [("temple", "1"), ("foreign", "0")] { state.scans.put(key, scan_by("ann")) }
+  state.publications.put("retreat", retreat())
+  state
+}
+
+fn librarian_may(make_edit: fn(edit State)) -> Bool {
+  is_allowed_in(published_library(), "bo", :librarian, make_edit)
+}
+
+test "only a librarian publishes or withdraws" {
+  (before, role) = (published_library(), each(Role.all))
+  expect is_allowed_in(before, "ann", role, state => state.publications.put("new", retreat()))
+    == (role == :librarian)
+  expect is_allowed_in(before, "ann", role, state => state.publications.remove("retreat"))
+    == (role == :librarian)
+}
+
+test "a publication never changes" {
+  empty = assembly.assemble(derge.numbering.places(), [], "gift")
+  altered =
+    each(Publication { ..retreat(), title: "Other" }, Publication { ..retreat(), reading: empty })
+  expect librarian_may(state => state.publications.put("new", altered))
+  expect not librarian_may(state => state.publications.put("retreat", altered))
+}
+
+fn may_publish(alter: fn(edit Publication)) -> Bool {
+  var publication = retreat()
+  alter(edit publication)
+  librarian_may(state => state.publications.put("new", publication))
+}
+
+test "a new publication has its edition's sides" {
+  expect may_publish(_ => {})
+  expect not may_publish(it => it.edition_id = "unknown")
+  expect not may_publish(it => it.reading.entries.truncate(5))
+  expect not may_publish(it => it.reading.entries.swap(2, 3))
+  expect not may_publish(it => it.reading.main_copy_id = "foreign")
+}
+
+test "a new publication has only its edition's scans, each on its own side" {
+  scan = small_library().candidates("derge")[0]
+  (at, wrong) = each(
+    (0, Candidate { ..scan, scan_id: "unknown" }),
+    (0, Candidate { ..scan, copy_id: "foreign" }),
+    (0, Candidate { ..scan, legibility: :illegible }),
+    (0, Candidate { ..scan, place: Place { leaf: :plain(2), side: :front } }),
+    (1, scan),
+    (2, scan),
+  )
+  expect not may_publish(it => it.reading.entries[at].source = :substitute(wrong))
+}
+
+test "a published scan stays as it is" {
+  id = each("0", "1")
+  relabeled = Scan { ..scan_by("ann"), legibility: :illegible }
+  expect librarian_may(state => state.scans.remove(("temple", id))) == (id == "1")
+  expect librarian_may(state => state.scans.put(("temple", id), relabeled)) == (id == "1")
+}
+
+test "a published copy stays in its edition" {
+  id = each("gift", "temple", "spare")
+  moved = Printing { ..temple, edition_id: "narthang" }
+  expect librarian_may(state => state.copies.put(id, moved)) == (id == "spare")
+  expect librarian_may(state => state.copies.remove(id)) == (id == "spare")
+  expect librarian_may(state => state.copies.put(id, Printing { ..temple, name: "Renamed" }))
+}
+
+test "a published edition keeps its leaves" {
+  id = each("derge", "narthang")
+  longer = Edition { ..derge, numbering: Numbering { last_leaf: 4 } }
+  reworded = Edition { ..derge, numbering: Numbering { last_leaf: 4, skipped_numbers: [4] } }
+  expect librarian_may(state => state.editions.put(id, longer)) == (id == "narthang")
+  expect librarian_may(state => state.editions.put(id, reworded))
+
+  var bare = State {}
+  bare.editions.put("derge", derge)
+  gaps = assembly.assemble(derge.numbering.places(), [], none)
+  bare.publications.put("gaps", Publication { ..retreat(), reading: gaps })
+  expect not is_allowed_in(bare, "bo", :librarian, state => state.editions.remove("derge"))
+}
+
+test "an edition has at most 20 publications" {
+  total = each(20, 21)
+  expect librarian_may(state => {
+    for i in 1..total { state.publications.put("{i}", retreat()) }
+  }) == (total == 20)
 }
