@@ -4,6 +4,7 @@ import json { Json }
 import server/http { Anyone, Created, Reply, Request, Response }
 import server/verbs { Verbs }
 import ./access { Librarian }
+import ./holds
 import ./state { database, Name, Printing, State }
 
 pub fn add_routes(edit router: http.Router<Text>) {
@@ -56,6 +57,7 @@ fn correct(
     access.check_role(tx, :librarian)
     Printing { edition_id, name } = error.found(state.copies.get(id))
     printing = checked(state, patch.applied_to(CopyFields { edition_id, name }))
+    if printing.edition_id != edition_id { holds.check_copy_is_free(state, id) }
     state.copies.put(id, printing)
     http.json_of(200, view(id, printing))
   })
@@ -65,6 +67,7 @@ fn delete(caller: Librarian, request: Request, id: Str) -> Response {
   database.write(request, caller, (state, tx) => {
     access.check_role(tx, :librarian)
     _ = error.found(state.copies.get(id))
+    holds.check_copy_is_free(state, id)
     if state.scans.count_under(id) > 0 {
       fail error.conflict("this copy has scans", code: "in_use")
     }

@@ -4,6 +4,7 @@ import json { Json }
 import server/http { Anyone, Created, Reply, Request, Response }
 import server/verbs { Verbs }
 import ./access { Librarian }
+import ./holds
 import ./leaf { Leaf }
 import ./numbering { Numbering, Problem }
 import ./state { database, Edition, Name }
@@ -68,6 +69,7 @@ fn correct(
     access.check_role(tx, :librarian)
     Edition { title, blocks, numbering } = error.found(state.editions.get(id))
     edition = checked(patch.applied_to(EditionFields { title, blocks, numbering }))
+    if edition.numbering.leaves() != numbering.leaves() { holds.check_edition_is_free(state, id) }
     state.editions.put(id, edition)
     http.json_of(200, view(id, edition))
   })
@@ -77,6 +79,7 @@ fn delete(caller: Librarian, request: Request, id: Str) -> Response {
   database.write(request, caller, (state, tx) => {
     access.check_role(tx, :librarian)
     _ = error.found(state.editions.get(id))
+    holds.check_edition_is_free(state, id)
     if state.copy_count(id) > 0 {
       fail error.conflict("this edition has copies", code: "in_use")
     }

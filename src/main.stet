@@ -13,6 +13,7 @@ import ./access { Role }
 import ./accounts
 import ./copies
 import ./editions
+import ./publications
 import ./readings
 import ./rescans
 import ./scans
@@ -27,11 +28,13 @@ fn add_routes(edit router: http.Router<Text>) {
   uploads.add_routes(edit router)
 
   // These look at all of an edition's scans, which can take half a second. Other requests are
-  // served meanwhile. `slow` wouldn't do in place of `cpu`, since it lets a request pass its limit
-  // only inside `database.read`, and not as its reply is written.
+  // served meanwhile, though other changes wait for a new publication. `slow` wouldn't do in place
+  // of `cpu`, since it lets a request pass its limit only inside `database.read`, and not as its
+  // reply is written.
   router.with(http.Options { cpu: 10s }, group => {
     readings.add_routes(edit group)
     rescans.add_routes(edit group)
+    publications.add_routes(edit group)
   })
 
   router.health("/healthz", () => true)

@@ -4,7 +4,8 @@ import server/access_test { Customer }
 import server/request_search
 import server/scenarios { anonymous }
 import ./scenes {
-  add_copy, add_edition, log_in, new_member, post_password, post_scan, sign_up, with_server,
+  add_copy, add_edition, log_in, new_member, post_password, post_scan, post_publication, sign_up,
+  with_server,
 }
 
 fn set_up_customer(name: Str) -> Customer {
@@ -18,6 +19,13 @@ fn set_up_customer(name: Str) -> Customer {
   irregular = `{"numbering":{"irregular_leaves":["1.1","2-3"],"skipped_numbers":[4,5]}}`
   _ = head.patch("/editions/{edition}", irregular)
   _ = post_scan(volunteer, add_copy(head, edition, name), "1 front legible")
+
+  // These are of another edition, so that the search can still change the first.
+  published = add_edition(head, name, 1)
+  printing = add_copy(head, published, name)
+  _ = post_scan(volunteer, printing, "1 back illegible")
+  _ = post_publication(head, name, "copy_id", printing)
+  _ = post_publication(head, name, "edition_id", published)
   Customer {
     people: [volunteer, reader],
     refused: [(reader, "POST PATCH DELETE /copies/*")],
@@ -28,6 +36,7 @@ fn set_up_customer(name: Str) -> Customer {
       "POST /copies",
       "GET /copies/:id/uploads",
       "PATCH DELETE /copies/:id",
+      "POST DELETE /publications/*",
     ],
   }
 }

@@ -50,7 +50,7 @@ fn edition_reading(state: State, id: Str) -> ReadingView {
 }
 
 // What was asked for: an edition's reading, or that of the `favored` one of its copies.
-data Wanted { edition_id: Text, favored: Text? }
+pub data Wanted { edition_id: Text, favored: Text? }
 
 // Whether a side may be filled this way: by a stored scan of it from the same blocks that no other
 // beats, or else by a gap.
@@ -81,7 +81,7 @@ spec fn Wanted.is_met_by(self, state: State, places: [Place], reading: Reading) 
     }
 }
 
-fn reading_of(state: State, wanted: Wanted) -> Reading {
+pub fn reading_of(state: State, wanted: Wanted) -> Reading {
   claim succeeds == (state.editions.row(wanted.edition_id) is not none)
   claim if succeeds and state.editions.row(wanted.edition_id) is some(edition) {
     wanted.is_met_by(state, edition.numbering.places(), result)
@@ -128,7 +128,7 @@ fn reading_of(state: State, wanted: Wanted) -> Reading {
   assembly.assemble(edition.numbering.places(), state.candidates(edition_id), favored)
 }
 
-data ReadingView is Json {
+pub data ReadingView is Json {
   main_copy: CopyView?,
   switches: Int,
   substitutes: Int,
@@ -175,7 +175,7 @@ spec fn CopyView.is_stored(self, state: State) -> Bool {
   state.copies.row(@id) is some(printing) and printing.name == @name
 }
 
-fn view(state: State, reading: Reading) -> ReadingView {
+pub fn view(state: State, reading: Reading) -> ReadingView {
   claim result.presents(state, reading)
 
   entries = reading.entries

@@ -7,6 +7,7 @@ import server/rules
 import server/saved_state { Tx }
 import server/verbs { Verbs }
 import ./access { Volunteer }
+import ./holds
 import ./leaf { Leaf, Legibility, Place, Side }
 import ./numbering { Numbering }
 import ./state { database, ImageFormat, Scan, State }
@@ -216,7 +217,9 @@ fn relabel(
   database.write(request, volunteer.caller, (state, tx) => {
     var scan = scan_to_change(state, tx, id, scan_id)
     Place { leaf, side } = scan.place
-    label = patch.applied_to(Relabeling { leaf, side, legibility: scan.legibility })
+    earlier = Relabeling { leaf, side, legibility: scan.legibility }
+    label = patch.applied_to(earlier)
+    if label != earlier { holds.check_scan_is_free(state, id, scan_id) }
     scan.place = Place { leaf: label.leaf, side: label.side }
     scan.legibility = label.legibility
     state.scans.put((id, scan_id), scan)
@@ -227,6 +230,7 @@ fn relabel(
 fn delete(volunteer: Volunteer, request: Request, id: Str, scan_id: Str) -> Response {
   database.write(request, volunteer.caller, (state, tx) => {
     _ = scan_to_change(state, tx, id, scan_id)
+    holds.check_scan_is_free(state, id, scan_id)
     state.scans.remove((id, scan_id))
     http.empty(204)
   })

@@ -83,3 +83,13 @@ pub fn post_scan(volunteer: TestClient, copy_id: Str, label: Str) -> Reply {
 pub fn saved_name(download: Reply) -> Text {
   download.header("content-disposition").split('"').get(1) else panic("it has no file name")
 }
+
+// `source` is "copy_id" or "edition_id".
+pub fn post_publication(librarian: TestClient, title: Str, source: Str, id: Str) -> Reply {
+  librarian.post("/publications", json.object().put("title", title).put(source, id).finish())
+}
+
+// Publishes a copy's reading, and returns the publication's id.
+pub fn publish_copy(librarian: TestClient, copy_id: Str) -> Text {
+  post_publication(librarian, "Winter retreat", "copy_id", copy_id).text_at("id")
+}

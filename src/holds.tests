@@ -1,0 +1,135 @@
+import tasks
+import server/scenarios { Reply, TestClient, anonymous, start }
+import ./scenes {
+  add_copy, add_edition, log_in, new_member, post_publication, post_scan, publish_copy, with_server,
+}
+
+// Gift is the main copy and has no scans, Temple supplies leaf 1-2's front, and Spare is unused.
+data Library {
+  head: TestClient,
+  ann: TestClient,
+  edition: Text,
+  gift: Text,
+  temple: Text,
+  spare: Text,
+  scan: Text,
+  move: Text,  // the body of a request to move a copy
+}
+
+fn library_to_publish() -> Library {
+  head = log_in("head")
+  ann = new_member(head, "ann", "volunteer")
+  derge = add_edition(head, "Derge", 3)
+  _ = head.patch("/editions/{derge}", `{"numbering":{"irregular_leaves":["1-2"]}}`)
+  [gift, temple, spare] = ["Gift", "Temple", "Spare"].map(name => add_copy(head, derge, name))
+    else panic("there are three")
+  Library {
+    head,
+    ann,
+    edition: "/editions/{derge}",
+    gift,
+    temple,
+    spare,
+    scan: post_scan(ann, temple, "1 front legible").text_at("url").trim_suffix("/image"),
+    move: "\{\"edition_id\":\"{add_edition(head, "Narthang", 3)}\"}",
+  }
+}
+
+type Harm =
+  | remove_scan
+  | relabel_leaf
+  | relabel_side
+  | relabel_legibility
+  | move_main
+  | move_supplier
+  | delete_main
+  | renumber
+
+fn Library.attempt(self, by: TestClient, harm: Harm) -> Reply {
+  match harm {
+    :remove_scan => by.delete(@scan)
+    :relabel_leaf => by.patch(@scan, `{"leaf":"1-2"}`)
+    :relabel_side => by.patch(@scan, `{"side":"back"}`)
+    :relabel_legibility => by.patch(@scan, `{"legibility":"illegible"}`)
+    :move_main => by.patch("/copies/{@gift}", @move)
+    :move_supplier => by.patch("/copies/{@temple}", @move)
+    :delete_main => by.delete("/copies/{@gift}")
+    :renumber => by.patch(@edition, `{"title":"Other","numbering":{"irregular_leaves":["2-3"]}}`)
+  }
+}
+
+fn Library.everything(self) -> List<Text> {
+  [@edition, "{@edition}/copies", "/copies/{@temple}/scans"].map(path => @head.get(path).body)
+}
+
+fn is_refused_for(reply: Reply, id: Str) -> Bool {
+  reply.status() == 409 and reply.text_at("message").contains(id)
+}
+
+test "what a publication relies on can't be changed until it's withdrawn" with scenarios {
+  with_server(() => {
+    (library, harm) = (library_to_publish(), each(Harm.all))
+    head = library.head
+    ids = [publish_copy(head, library.gift), publish_copy(head, library.gift)]
+    before = library.everything()
+    expect library.attempt(anonymous(), harm).status() == 401
+    expect library.attempt(new_member(head, "bo", "volunteer"), harm).status() == 403
+
+    start([])
+    for id in ids {
+      expect is_refused_for(library.attempt(head, harm), id)
+      expect is_refused_for(head.delete("/copies/{library.temple}"), id)
+      expect is_refused_for(head.delete(library.edition), id)
+      expect library.everything() == before
+      expect head.delete("/publications/{id}").status() == 204
+    }
+
+    expect library.attempt(head, harm).status() is 200 | 204
+  })
+}
+
+test "a publication is in the way of nothing else" with scenarios {
+  with_server(() => {
+    library = library_to_publish()
+    Library { head, ann, edition, gift, temple, spare, scan, move } = library
+    path = "/publications/{publish_copy(head, gift)}"
+    before = head.get(path).json_at("reading")
+
+    same_leaves = `{"title":"a","blocks":"b","numbering":{"last_leaf":4,"skipped_numbers":[4]}}`
+    expect head.patch(edition, same_leaves).status() == 200
+    expect ann.patch(scan, `{"leaf":"1","side":"front","legibility":"legible"}`).status() == 200
+    expect head.patch("/copies/{spare}", move).status() == 200
+    expect head.delete("/copies/{spare}").status() == 204
+    rescan = post_scan(ann, temple, "1 front legible").text_at("url").trim_suffix("/image")
+    expect ann.patch(rescan, `{"side":"back"}`).status() == 200
+      and ann.delete(rescan).status() == 204
+
+    renamed = "\{\"edition_id\":\"{edition.trim_prefix("/editions/")}\",\"name\":\"Shrine\"}"
+    expect head.patch("/copies/{temple}", renamed).status() == 200
+    expect head.get(path).json_at("reading") == before.replace("Temple", "Shrine")
+  })
+}
+
+test "a change that races a publication either comes before it or is refused" with scenarios {
+  with_server(() => {
+    (library, harm) = (library_to_publish(), each(Harm.all))
+    head = library.head
+    (published, attempt) = simulate(
+      only: [],
+      () => tasks.all(
+        () => post_publication(head, "Winter retreat", "copy_id", library.gift),
+        () => library.attempt(head, harm),
+      ),
+    )
+
+    if harm is :delete_main and attempt.status() == 204 {
+      expect published.status() == 404
+      return
+    }
+
+    id = published.text_at("id")
+    expect attempt.status() is 200 | 204 or is_refused_for(attempt, id)
+    expect head.get("/publications/{id}").body == published.body
+    expect head.get("/copies/{library.gift}/reading").body == published.json_at("reading")
+  })
+}
