@@ -4,6 +4,7 @@ import json { Json }
 import server/http { Anyone, Created, Reply, Request, Response }
 import server/verbs { Verbs }
 import ./access { Librarian }
+import ./assembly { Candidate, Entry, Reading }
 import ./readings { ReadingView, Wanted }
 import ./state { database, Name, Publication, State }
 
@@ -16,7 +17,13 @@ pub fn add_routes(edit router: http.Router<Text>) {
 
 data PublicationFields is Json { title: Name, copy_id: Text?, edition_id: Text? }
 
-data PublicationView is Json { id: Text, title: Text, edition_id: Text, reading: ReadingView }
+data PublicationView is Json {
+  id: Text,
+  title: Text,
+  edition_id: Text,
+  improvable: Int,
+  reading: ReadingView,
+}
 
 data PublicationSummary { id: Text, title: Text }
 data PublicationList is Json { publications: List<PublicationSummary> }
@@ -75,5 +82,22 @@ fn wanted_by(state: State, fields: PublicationFields) -> Wanted {
 
 fn view_of(state: State, id: Str) -> PublicationView {
   Publication { title, edition_id, reading } = error.found(state.publications.get(id))
-  PublicationView { id, title, edition_id, reading: readings.view(state, reading) }
+  improvable = count_improvable(state, edition_id, reading.entries)
+  PublicationView { id, title, edition_id, improvable, reading: readings.view(state, reading) }
+}
+
+// Counts the gaps that the edition now has a scan of, and the illegible sides that it has legibly.
+fn count_improvable(state: State, edition_id: Str, entries: [Entry]) -> Int {
+  sides = assembly.by_side(entries.map(entry => entry.place), state.candidates(edition_id))
+  var count = 0
+  for at, entry in entries {
+    if sides[at].any(scan => improves(scan, entry)) { count += 1 }
+  }
+
+  count
+}
+
+fn improves(scan: Candidate, entry: Entry) -> Bool {
+  chosen = entry.source.scan() else return true
+  chosen.legibility is :illegible and scan.legibility is :legible
 }

@@ -31,6 +31,32 @@ test "a publication keeps its moment's reading through a rescan and a power fail
   })
 }
 
+test "a side is improvable if it's a gap with a scan, or illegible with a legible one"
+    with scenarios {
+  with_server(() => {
+    head = log_in("head")
+    derge = add_edition(head, "Derge", 3)
+    _ = head.patch("/editions/{derge}", `{"numbering":{"irregular_leaves":["2-3"]}}`)
+    (temple, hermitage) = (add_copy(head, derge, "Temple"), add_copy(head, derge, "Hermitage"))
+    foreign = add_copy(head, add_edition(head, "Narthang", 3), "Other blocks")
+    _ = post_scan(head, hermitage, "1 front legible")
+    _ = post_scan(head, temple, "1 back illegible")
+    path = "/publications/{publish_copy(head, temple)}"
+    for (copy_id, label, improvable) in [
+      (temple, "1 front legible", 0),
+      (hermitage, "1 back illegible", 0),
+      (foreign, "2 front legible", 0),
+      (temple, "4 front legible", 0),
+      (temple, "3 front illegible", 1),
+      (hermitage, "2-3 front legible", 1),
+      (hermitage, "1 back legible", 2),
+    ] {
+      expect post_scan(head, copy_id, label).status() == 201
+      expect anonymous().get(path).int_at("improvable") == improvable
+    }
+  })
+}
+
 test "a publication needs a title, and one copy or edition that's known" with scenarios {
   with_server(() => {
     head = log_in("head")
