@@ -13,6 +13,7 @@ import ./access { Role }
 import ./accounts
 import ./copies
 import ./editions
+import ./pages
 import ./publications
 import ./readings
 import ./rescans
@@ -35,6 +36,7 @@ fn add_routes(edit router: http.Router<Text>) {
     readings.add_routes(edit group)
     rescans.add_routes(edit group)
     publications.add_routes(edit group)
+    pages.add_routes(edit group)
   })
 
   router.health("/healthz", () => true)

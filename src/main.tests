@@ -61,10 +61,14 @@ test "no read fails because what it's reading is being removed" with scenarios {
     temple = add_copy(head, derge, "Temple")
     image = post_scan(head, temple, "1 front legible").text_at("url")
     owners: List<Text> = [image.trim_suffix("/image"), "/copies/{temple}", "/editions/{derge}"]
-    reads = ["", "/scans", "/reading", "/rescans"].map(rest => "/copies/{temple}{rest}")
-      + ["", "/copies", "/reading"].map(rest => "/editions/{derge}{rest}")
+    reads = ["", "/scans", "/reading", "/reading/page", "/rescans"].map(
+      rest => "/copies/{temple}{rest}"
+    )
+      + ["", "/copies", "/reading", "/reading/page", "/publications"].map(
+        rest => "/editions/{derge}{rest}"
+      )
       + [image]
-    path = reads[each(0..8)]
+    path = reads[each(0..11)]
     (statuses, removals) = simulate(
       only: [],
       () => tasks.all(

@@ -17,7 +17,7 @@ pub fn add_routes(edit router: http.Router<Text>) {
 
 data PublicationFields is Json { title: Name, copy_id: Text?, edition_id: Text? }
 
-data PublicationView is Json {
+pub data PublicationView is Json {
   id: Text,
   title: Text,
   edition_id: Text,
@@ -80,7 +80,7 @@ fn wanted_by(state: State, fields: PublicationFields) -> Wanted {
   }
 }
 
-fn view_of(state: State, id: Str) -> PublicationView {
+pub fn view_of(state: State, id: Str) -> PublicationView {
   Publication { title, edition_id, reading } = error.found(state.publications.get(id))
   improvable = count_improvable(state, edition_id, reading.entries)
   PublicationView { id, title, edition_id, improvable, reading: readings.view(state, reading) }

@@ -22,7 +22,7 @@ fn read_edition(_: Anyone, request: Request, id: Str) -> ReadingView {
   database.read(request, state => edition_reading(state, id))
 }
 
-fn copy_reading(state: State, id: Str) -> ReadingView {
+pub fn copy_reading(state: State, id: Str) -> ReadingView {
   claim succeeds == (state.numbering_at(id) is not none)
   claim if succeeds
       and state.copies.row(id) is some(printing)
@@ -37,7 +37,7 @@ fn copy_reading(state: State, id: Str) -> ReadingView {
   view(state, reading_of(state, Wanted { edition_id, favored: id }))
 }
 
-fn edition_reading(state: State, id: Str) -> ReadingView {
+pub fn edition_reading(state: State, id: Str) -> ReadingView {
   claim succeeds == (state.editions.row(id) is not none)
   claim if succeeds and state.editions.row(id)?.numbering is some(numbering) {
     wanted = Wanted { edition_id: id, favored: none }
@@ -137,10 +137,10 @@ pub data ReadingView is Json {
   sides: List<SideView>,
 }
 
-data CopyView { id: Text, name: Text }
-type SourceView = main | substitute | gap
-data SideView { leaf: Leaf, side: Side, source: SourceView, scan: Download? }
-data Download { from_copy: CopyView, legibility: Legibility, url: Text, file_name: Text }
+pub data CopyView { id: Text, name: Text }
+pub type SourceView = main | substitute | gap
+pub data SideView { leaf: Leaf, side: Side, source: SourceView, scan: Download? }
+pub data Download { from_copy: CopyView, legibility: Legibility, url: Text, file_name: Text }
 
 // Whether this tells a reader just what's in `reading`, and its totals are those of its own sides.
 spec fn ReadingView.presents(self, state: State, reading: Reading) -> Bool {
