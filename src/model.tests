@@ -1,8 +1,11 @@
 // Compares the server with a slow, plain model that's written from the spec's words.
 import json { Json }
 import random { Rng }
-import server/scenarios { TestClient, anonymous, power_loss, start }
-import ./scenes { add_copy, add_edition, log_in, new_member, saved_name, with_server }
+import server/scenarios { Reply, TestClient, anonymous, power_loss, start }
+import ./scenes {
+  add_copy, add_edition, log_in, new_member, post_publication, saved_name, with_server,
+}
+import ./shown { ShownSide, open_page }
 
 type Blocks = derge | narthang
 type Shelf = temple | hermitage | gift | attic
@@ -36,13 +39,16 @@ data Label { mark: Mark, face: Face, clarity: Clarity }
 data Photo { by: Person, shelf: Shelf, label: Label, format: Format }
 type Photos = List<Photo> where it.size <= 12
 
-// A u8 picks one of the saved scans.
+// A u8 picks one of the saved scans, or of the publications.
 type Action =
   | upload(Photos)
   | relabel(Person, u8, Label)
   | delete(Person, u8)
   | renumber(Blocks, Layout)
   | move(Shelf, Blocks)
+  | publish_copy(Shelf)
+  | publish_edition(Blocks)
+  | withdraw(u8)
   | lose_power
 
 type Actions = List<Action> where it.size <= 6
@@ -51,6 +57,9 @@ type Actions = List<Action> where it.size <= 6
 
 data Saved { photo: Photo, id: Text, url: Text, image: List<u8> }
 
+// `reading` is the live one at the moment that it was published.
+data Published { id: Text, blocks: Blocks, reading: SentReading }
+
 // The lists of ids, layouts and blocks are in the order of Blocks or Shelf. Scans are oldest first.
 data Model {
   edition_ids: List<Text>,
@@ -58,6 +67,7 @@ data Model {
   layouts: List<Layout> = [:regular, :regular],
   blocks: List<Blocks> = [:derge, :derge, :derge, :narthang],
   saved: List<Saved> = [],
+  published: List<Published> = [],
 }
 
 fn Model.sides(self, blocks: Blocks) -> List<(Text, Face)> {
@@ -108,6 +118,26 @@ fn least_switches(sides: [List<Saved>]) -> Int {
   costs.map(((_, cost)) => cost).min() else panic("there's always a way")
 }
 
+fn Published.uses(self, scan: Saved) -> Bool {
+  @reading.sides.any(side => side.scan is some(link) and link.url.starts_with(scan.url))
+}
+
+fn Published.names(self, shelf: Shelf) -> Bool {
+  @reading.main_copy?.name == some(shelf.name)
+    or @reading.sides.any(side => side.scan?.from_copy.name == some(shelf.name))
+}
+
+fn Model.improvable(self, published: Published) -> Int {
+  published.reading.sides.count(side => {
+    scans = @scans_of(published.blocks, side.leaf, side.side)
+    match side.scan?.legibility {
+      none => not scans.is_empty()
+      some(:illegible) => scans.any(it => it.is_legible())
+      some(:legible) => false
+    }
+  })
+}
+
 // ## The replies
 
 data SentCopy { id: Text, name: Text }
@@ -139,6 +169,17 @@ data SentUpload {
 data SentUploads is Json { scans: List<SentUpload> }
 data SentRescan { leaf: Text, side: Face, reason: Text, is_urgent: Bool }
 data SentRescans is Json { rescans: List<SentRescan>, unplaced_scans: List<SentScan> }
+
+data SentPublication is Json {
+  id: Text,
+  title: Text,
+  edition_id: Text,
+  improvable: Int,
+  reading: SentReading,
+}
+
+data SentTitle { id: Text, title: Text }
+data SentTitles is Json { publications: List<SentTitle> }
 
 fn fetch<T: Json + Owned>(path: Str) -> T { json.decode_strict<T>(anonymous().get(path).body) }
 
@@ -197,6 +238,59 @@ fn Model.check_reading(self, path: Str, blocks: Blocks, favored: Shelf?) {
       @sent_side(at, sides[at].0, sides[at].1, chosen[at], main)
     }),
   }
+
+  check_page("{path}/page", sent)
+}
+
+fn check_page(path: Str, reading: SentReading) {
+  page = open_page(path)
+  expect page.sides == reading.sides.map(side => {
+    var words: List<Text> = ["Leaf", side.leaf, side.side.name], pictures = List<Text>()
+    if side.scan is some(link) {
+      if link.from_copy != reading.main_copy { words.push("Substitute from {link.from_copy.name}") }
+      if link.legibility is :illegible { words.push("Illegible") }
+      pictures.push(link.url)
+    } else {
+      words.push("Missing")
+    }
+
+    ShownSide { id: "leaf-{side.leaf}-{side.side.name}", words: words.join(" "), pictures }
+  })
+
+  damaged =
+    page.sides.filter(side => side.words.ends_with("Missing") or side.words.ends_with("Illegible"))
+  expect page.links.sorted() == damaged.map(side => "#{side.id}").sorted()
+  expect page.top.filter_map(line => line.cut(' ').0.to_int()).first_items(4)
+    == [reading.switches, reading.substitutes, reading.illegible, reading.gaps]
+}
+
+fn Model.check_publications(self) {
+  for published in @published {
+    Published { id, blocks, reading } = published
+    expect fetch<SentPublication>("/publications/{id}") == SentPublication {
+      id,
+      title: "A class",
+      edition_id: @edition_ids[Int(blocks)],
+      improvable: @improvable(published),
+      reading,
+    }
+
+    check_page("/publications/{id}/page", reading)
+
+    // Whatever has happened since, it has its edition's sides, and pictures of those sides.
+    expect reading.sides.map(side => (side.leaf, side.side)) == @sides(blocks)
+    for side in reading.sides {
+      link = side.scan else continue
+      expect @scans_of(blocks, side.leaf, side.side)
+        .map(it => it.image)
+        .has(anonymous().get(link.url).bytes())
+    }
+  }
+
+  for blocks in Blocks.all {
+    listed = fetch<SentTitles>("/editions/{@edition_ids[Int(blocks)]}/publications").publications
+    expect listed.map(it => it.id) == @published.filter(it => it.blocks == blocks).map(it => it.id)
+  }
 }
 
 fn Model.sent_scans(self, shelf: Shelf) -> List<SentScan> {
@@ -235,6 +329,7 @@ fn Model.sent_rescans(self, shelf: Shelf) -> SentRescans {
 }
 
 fn Model.check_replies(self, head: TestClient) {
+  @check_publications()
   for blocks in Blocks.all {
     @check_reading("/editions/{@edition_ids[Int(blocks)]}/reading", blocks, none)
   }
@@ -289,23 +384,45 @@ fn Model.upload(edit self, volunteer: TestClient, photo: Photo) {
   @saved.push(Saved { photo, id: added.text_at("id"), url: added.text_at("url"), image })
 }
 
+// Returns whether a change was made. It has to get `status`, unless a publication is in its way.
+fn Model.is_accepted(
+  self,
+  reply: Reply,
+  status: Int,
+  is_in_the_way: fn(Published) -> Bool,
+) -> Bool {
+  obstacle = @published.first_where(is_in_the_way) else {
+    expect reply.status() == status
+    return true
+  }
+
+  expect reply.status() == 409 and reply.text_at("message").contains(obstacle.id)
+  false
+}
+
 // Gives a scan a new label, or removes it if there's none.
 fn Model.change_scan(edit self, people: [TestClient], by: Person, pick: u8, new_label: Label?) {
   if @saved.is_empty() { return }
   at = Int(pick) % @saved.size
-  path = @saved[at].url.trim_suffix("/image")
-  is_allowed = by is :head or by == @saved[at].photo.by
+  scan = @saved[at]
+  path = scan.url.trim_suffix("/image")
+  is_allowed = by is :head or by == scan.photo.by
   if new_label is some(label) {
     fields = json.object()
       .put("leaf", label.mark.text)
       .put("side", label.face.name)
       .put("legibility", label.clarity.name)
-    expect people[Int(by)].patch(path, fields.finish()).status()
-      == if is_allowed { 200 } else { 403 }
-    if is_allowed { @saved[at].photo.label = label }
+    reply = people[Int(by)].patch(path, fields.finish())
+    if not is_allowed {
+      expect reply.status() == 403
+    } else if @is_accepted(reply, 200, it => it.uses(scan) and label != scan.photo.label) {
+      @saved[at].photo.label = label
+    }
   } else {
-    expect people[Int(by)].delete(path).status() == if is_allowed { 204 } else { 403 }
-    if is_allowed {
+    reply = people[Int(by)].delete(path)
+    if not is_allowed {
+      expect reply.status() == 403
+    } else if @is_accepted(reply, 204, it => it.uses(scan)) {
       expect anonymous().get(@saved.remove(at).url).status() == 404
     }
   }
@@ -314,8 +431,23 @@ fn Model.change_scan(edit self, people: [TestClient], by: Person, pick: u8, new_
 fn Model.renumber(edit self, head: TestClient, blocks: Blocks, layout: Layout) {
   lists = "\"irregular_leaves\":[{layout.irregular}],\"skipped_numbers\":[{layout.skipped}]"
   fields = "\{\"numbering\":\{\"first_leaf\":9,{lists}}}"
-  expect head.patch("/editions/{@edition_ids[Int(blocks)]}", fields).status() == 200
-  @layouts[Int(blocks)] = layout
+  reply = head.patch("/editions/{@edition_ids[Int(blocks)]}", fields)
+  if @is_accepted(reply, 200, it => it.blocks == blocks and layout != @layouts[Int(blocks)]) {
+    @layouts[Int(blocks)] = layout
+  }
+}
+
+fn Model.publish(edit self, head: TestClient, blocks: Blocks, shelf: Shelf?) {
+  (source, id, folder) = if shelf is some(main) {
+    ("copy_id", @copy_ids[Int(main)], "copies")
+  } else {
+    ("edition_id", @edition_ids[Int(blocks)], "editions")
+  }
+
+  reading = fetch<SentReading>("/{folder}/{id}/reading")
+  reply = post_publication(head, "A class", source, id)
+  expect reply.status() == 201
+  @published.push(Published { id: reply.text_at("id"), blocks, reading })
 }
 
 fn Model.act(edit self, people: [TestClient], action: Action) {
@@ -327,8 +459,16 @@ fn Model.act(edit self, people: [TestClient], action: Action) {
     :renumber(blocks, layout) => @renumber(head, blocks, layout)
     :move(shelf, blocks) => {
       moved = json.object().put("edition_id", @edition_ids[Int(blocks)])
-      expect head.patch("/copies/{@copy_ids[Int(shelf)]}", moved.finish()).status() == 200
-      @blocks[Int(shelf)] = blocks
+      reply = head.patch("/copies/{@copy_ids[Int(shelf)]}", moved.finish())
+      if @is_accepted(reply, 200, it => it.names(shelf) and blocks != @blocks[Int(shelf)]) {
+        @blocks[Int(shelf)] = blocks
+      }
+    }
+    :publish_copy(shelf) => @publish(head, @blocks[Int(shelf)], shelf)
+    :publish_edition(blocks) => @publish(head, blocks, none)
+    :withdraw(pick) => if not @published.is_empty() {
+      withdrawn = @published.remove(Int(pick) % @published.size)
+      expect head.delete("/publications/{withdrawn.id}").status() == 204
     }
     :lose_power => {
       power_loss()
@@ -410,5 +550,26 @@ test "a long history agrees with the model" with scenarios {
   set_time_limit(120s)
   var rng = random.new(each(0..6))
   actions = List.filled_by(60, _ => some_action(edit rng))
+  with_server(() => compare_with_model(actions))
+}
+
+fn some_publishing(edit rng: Rng) -> Action {
+  match rng.below(4) {
+    0 => :publish_copy(one_of(edit rng, Shelf.all))
+    1 => :publish_edition(one_of(edit rng, Blocks.all))
+    else => :withdraw(u8(rng.below(256)))
+  }
+}
+
+// These are apart from the histories above, since a publication stops much of what those try.
+test "a long history with publications agrees with the model" with scenarios {
+  set_time_limit(120s)
+  var rng = random.new(each(6..10))
+  actions = List.filled_by(60, at => if at % 4 == 3 {
+    some_publishing(edit rng)
+  } else {
+    some_action(edit rng)
+  })
+
   with_server(() => compare_with_model(actions))
 }
