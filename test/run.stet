@@ -22,6 +22,7 @@ data Reading is Json {
   sides: List<Side>,
 }
 
+data Publication is Json { id: Text, improvable: Int, reading: json.RawJson }
 data Rescans is Json { rescans: List<Side> }
 data Scans is Json { scans: List<Side> }
 data Upload { uploaded_by: Text }
@@ -82,7 +83,10 @@ fn read_everything(api: web.Client, edition_id: Str, copy_id: Str) {
     "/editions/{edition_id}",
     "/editions/{edition_id}/copies",
     "/editions/{edition_id}/reading",
+    "/editions/{edition_id}/reading/page",
+    "/editions/{edition_id}/publications",
     "/copies/{copy_id}/reading",
+    "/copies/{copy_id}/reading/page",
     "/copies/{copy_id}/rescans",
     "/copies/{copy_id}/scans",
   ]
@@ -93,6 +97,33 @@ fn read_everything(api: web.Client, edition_id: Str, copy_id: Str) {
 
   // Only a librarian may ask for this one.
   _ = tasks.map_index(4, _ => api.get_json<Uploads>("/copies/{copy_id}/uploads").scans.size)
+}
+
+// Publishes a copy as often as its edition allows, and returns the last publication.
+fn publish_twenty(api: web.Client, copy_id: Str) -> Publication {
+  fields = json.object().put("title", "ཀ".repeat(500)).put("copy_id", copy_id).finish()
+  request = web.Request {
+    method: "POST",
+    body: :bytes("application/json", copy fields.bytes),
+    max_body: 20_000_000,
+  }
+
+  for _ in 1..20 { _ = api.request("/publications", request) }
+  last = json.decode<Publication>(api.request("/publications", request).body)
+  check(api.send("/publications", request).status() == 409, "an edition took too many publications")
+  last
+}
+
+// Several readers with no account open a publication at once, and each has to get all of it.
+fn read_publication(api: web.Client, published: Publication) {
+  reader = web.Client { ..api, auth: none }
+  _ = tasks.map_index(4, _ => {
+    large = web.Request { max_body: 20_000_000 }
+    shown = json.decode<Publication>(reader.request("/publications/{published.id}", large).body)
+    check(shown == published, "a publication changed")
+    page = reader.request("/publications/{published.id}/page", large).body.utf8_lossy()
+    check(page.count("<img ") == 5000, "a page lacks pictures")
+  })
 }
 
 fn main() {
@@ -128,6 +159,8 @@ fn main() {
   one_more = api.send(path, web.Request { method: "POST", body: :bytes("image/jpeg", small) })
   check(one_more.status() == 409, "a copy took too many scans")
 
+  published = publish_twenty(api, copies[0])
+
   // It's all really on the disk.
   _ = exec.stop(server, :kill, 0s)
   server = start()
@@ -154,6 +187,11 @@ fn main() {
   image =
     api.request("/copies/{copies[0]}/scans/{last.id}/image", web.Request { max_body: 200_000_000 })
   check(image.body == largest, "the largest image changed")
+
+  read_publication(api, published)
+  removal = api.send("/copies/{copies[0]}/scans/{last.id}", web.Request { method: "DELETE" })
+  check(removal.status() == 409, "a published scan was removed")
+  _ = api.request("/publications/{published.id}", web.Request { method: "DELETE" })
 
   // On Windows, :term is a kill.
   stopped = exec.stop(server, :term, 10s)
