@@ -553,23 +553,26 @@ test "a long history agrees with the model" with scenarios {
   with_server(() => compare_with_model(actions))
 }
 
-fn some_publishing(edit rng: Rng) -> Action {
-  match rng.below(4) {
-    0 => :publish_copy(one_of(edit rng, Shelf.all))
-    1 => :publish_edition(one_of(edit rng, Blocks.all))
-    else => :withdraw(u8(rng.below(256)))
-  }
+// Each round publishes a reading, makes other changes beside it, and may withdraw one.
+fn some_round(edit rng: Rng) -> List<Action> {
+  var actions: List<Action> = [
+    :upload(List.filled_by(4, _ => some_photo(edit rng))),
+    if rng.chance(0.5) {
+      :publish_copy(one_of(edit rng, Shelf.all))
+    } else {
+      :publish_edition(one_of(edit rng, Blocks.all))
+    },
+  ]
+  for _ in 0..5 { actions.push(some_action(edit rng)) }
+  actions.push(:delete(:head, u8(rng.below(256))))
+  if rng.chance(0.8) { actions.push(:withdraw(u8(rng.below(256)))) }
+  actions
 }
 
 // These are apart from the histories above, since a publication stops much of what those try.
 test "a long history with publications agrees with the model" with scenarios {
   set_time_limit(120s)
-  var rng = random.new(each(6..10))
-  actions = List.filled_by(60, at => if at % 4 == 3 {
-    some_publishing(edit rng)
-  } else {
-    some_action(edit rng)
-  })
-
+  var rng = random.new(each(6..10)), actions = List<Action>()
+  for _ in 0..8 { actions.append(some_round(edit rng)) }
   with_server(() => compare_with_model(actions))
 }
