@@ -65,6 +65,10 @@ pub fn assemble(places: [Place], scans: [Candidate], favored: Text?) -> Reading 
   }
 
   claim favored is none or result.main_copy_id == favored
+  claim if favored is none and result.main_copy_id is some(id) {
+    any scan in scans { scan.copy_id == id }
+  }
+
   claim result.marks_substitutes()
 
   // No other way of filling the sides switches less often.
@@ -184,6 +188,10 @@ fn newest_from(scans: [Candidate], copy_id: Text?) -> Candidate? {
 }
 
 fn most_used_copy(chosen: [Candidate?]) -> Text? {
+  claim if result is some(id) {
+    any scan in chosen { scan?.copy_id == some(id) }
+  }
+
   var counts = Map<Text, Int>()
   for scan in chosen {
     if scan is some(used) { counts.increment(used.copy_id) }

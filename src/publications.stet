@@ -47,15 +47,9 @@ fn show(_: Anyone, request: Request, id: Str) -> PublicationView {
 fn create(caller: Librarian, request: Request, fields: PublicationFields) -> Response {
   database.write(request, caller, (state, tx) => {
     access.check_role(tx, :librarian)
-    wanted = wanted_by(state, fields)
-    reading = readings.reading_of(state, wanted)
+    publication = assembled(state, fields)
     id = tx.new_id()
-    state.publications.insert(id, Publication {
-      title: fields.title,
-      edition_id: wanted.edition_id,
-      reading,
-    })
-
+    state.publications.insert(id, publication)
     Created(view_of(state, id)).respond()
   })
 }
@@ -67,6 +61,26 @@ fn withdraw(caller: Librarian, request: Request, id: Str) -> Response {
     state.publications.remove(id)
     http.empty(204)
   })
+}
+
+fn assembled(state: State, fields: PublicationFields) -> Publication {
+  claim if succeeds { state.bears_out(result) }
+
+  // It's a reading of the copy or the edition that was named, and follows the rules of a live one.
+  claim if succeeds {
+    wanted = Wanted { edition_id: result.edition_id, favored: fields.copy_id }
+    result.title == fields.title
+      and fields.edition_id == (if fields.copy_id is none { some(result.edition_id) } else { none })
+      and state.editions.row(result.edition_id) is some(edition)
+      and wanted.is_met_by(state, edition.numbering.places(), result.reading)
+  }
+
+  wanted = wanted_by(state, fields)
+  Publication {
+    title: fields.title,
+    edition_id: wanted.edition_id,
+    reading: readings.reading_of(state, wanted),
+  }
 }
 
 fn wanted_by(state: State, fields: PublicationFields) -> Wanted {
@@ -81,13 +95,34 @@ fn wanted_by(state: State, fields: PublicationFields) -> Wanted {
 }
 
 pub fn view_of(state: State, id: Str) -> PublicationView {
+  claim succeeds == (state.publications.row(id) is not none)
+  claim if succeeds and state.publications.row(id) is some(stored) {
+    result.id == id
+      and result.title == stored.title
+      and result.edition_id == stored.edition_id
+      and result.reading.presents(state, stored.reading)
+      and result.improvable
+        == stored.reading.entries.count(entry => is_improvable(state, stored.edition_id, entry))
+  }
+
   Publication { title, edition_id, reading } = error.found(state.publications.get(id))
   improvable = count_improvable(state, edition_id, reading.entries)
   PublicationView { id, title, edition_id, improvable, reading: readings.view(state, reading) }
 }
 
-// Counts the gaps that the edition now has a scan of, and the illegible sides that it has legibly.
+// Whether it's a gap where the edition now has a scan, or illegible where it now has a legible one.
+spec fn is_improvable(state: State, edition_id: Str, entry: Entry) -> Bool {
+  any scan: Candidate {
+    state.offers(edition_id, scan)
+      and scan.shows(entry.place)
+      and (entry.source is :gap
+        or (entry.source.scan()?.legibility == some(:illegible) and scan.legibility is :legible))
+  }
+}
+
 fn count_improvable(state: State, edition_id: Str, entries: [Entry]) -> Int {
+  claim result == entries.count(entry => is_improvable(state, edition_id, entry))
+
   sides = assembly.by_side(entries.map(entry => entry.place), state.candidates(edition_id))
   var count = 0
   for at, entry in entries {

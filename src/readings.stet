@@ -70,7 +70,7 @@ spec fn Wanted.allows_all(self, state: State, places: [Place], chosen: [Candidat
 }
 
 // Rules 1 to 5 in NOTES.md, said of the stored rows. `places` are the expected sides.
-spec fn Wanted.is_met_by(self, state: State, places: [Place], reading: Reading) -> Bool {
+pub spec fn Wanted.is_met_by(self, state: State, places: [Place], reading: Reading) -> Bool {
   chosen = reading.entries.map(entry => entry.source.scan())
   reading.entries.map(entry => entry.place) == places
     and @allows_all(state, places, chosen)
@@ -85,6 +85,11 @@ pub fn reading_of(state: State, wanted: Wanted) -> Reading {
   claim succeeds == (state.editions.row(wanted.edition_id) is not none)
   claim if succeeds and state.editions.row(wanted.edition_id) is some(edition) {
     wanted.is_met_by(state, edition.numbering.places(), result)
+  }
+
+  // A main copy that wasn't asked for is one of the edition's too.
+  claim if succeeds and wanted.favored is none and result.main_copy_id is some(id) {
+    state.copies.row(id)?.edition_id == some(wanted.edition_id)
   }
 
   // Every scan is of the right side, and from a copy that was printed from the same blocks.
@@ -143,7 +148,7 @@ pub data SideView { leaf: Leaf, side: Side, source: SourceView, scan: Download? 
 pub data Download { from_copy: CopyView, legibility: Legibility, url: Text, file_name: Text }
 
 // Whether this tells a reader just what's in `reading`, and its totals are those of its own sides.
-spec fn ReadingView.presents(self, state: State, reading: Reading) -> Bool {
+pub spec fn ReadingView.presents(self, state: State, reading: Reading) -> Bool {
   @sides.size == reading.entries.size
     and (every at, entry in reading.entries { @sides[at].presents(state, entry) })
     and @main_copy?.id == reading.main_copy_id

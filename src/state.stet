@@ -42,6 +42,17 @@ pub data Scan {
 // that it follows a renaming.
 pub data Publication { title: Name, edition_id: Text, reading: Reading }
 
+spec fn Publication.has_scan(self, key: (Text, Text)) -> Bool {
+  any entry in @reading.entries {
+    entry.source.scan() is some(scan) and key == (scan.copy_id, scan.scan_id)
+  }
+}
+
+spec fn Publication.has_copy(self, id: Text) -> Bool {
+  @reading.main_copy_id == some(id)
+    or any entry in @reading.entries { entry.source.scan() is some(scan) and scan.copy_id == id }
+}
+
 // These find the publications that rely on an edition, a copy or a scan.
 pub data PublicationIndexes {
   edition: store.Index<Text>,
@@ -51,6 +62,18 @@ pub data PublicationIndexes {
 
 pub PublicationIndexes is store.Indexes<Text, Publication> {
   fn add_keys(edit self, _id: Text, publication: Publication) {
+    claim every id: Text {
+      @edition.has(id) == ((old @edition).has(id) or id == publication.edition_id)
+    }
+
+    claim every id: Text {
+      @printing.has(id) == ((old @printing).has(id) or publication.has_copy(id))
+    }
+
+    claim every key: (Text, Text) {
+      @scan.has(key) == ((old @scan).has(key) or publication.has_scan(key))
+    }
+
     @edition.add(publication.edition_id)
     if publication.reading.main_copy_id is some(id) { @printing.add(id) }
     for entry in publication.reading.entries {
@@ -137,9 +160,30 @@ fn State.candidates_in(self, id: Str) -> List<Candidate> {
   })
 }
 
+// Rule 14 in NOTES.md. Each scan also still has the label that it was published with.
+pub spec fn State.bears_out(self, publication: Publication) -> Bool {
+  Publication { edition_id, reading, .. } = publication
+  @editions.row(edition_id) is some(edition)
+    and reading.entries.map(entry => entry.place) == edition.numbering.places()
+    and (if reading.main_copy_id is some(id) { @copies.row(id)?.edition_id == some(edition_id) })
+    and every entry in reading.entries {
+      if entry.source.scan() is some(scan) { @offers(edition_id, scan) and scan.shows(entry.place) }
+    }
+}
+
+spec fn State.is_valid(self) -> Bool {
+  every id: Text {
+    if @publications.row(id) is some(publication) { @bears_out(publication) }
+  }
+}
+
+pub proof fn new_state_is_valid() { claim State {}.is_valid() }
+
 // Whether a publication has just its edition's sides, filled by stored scans of them from that
 // edition's copies.
 fn State.supports(self, publication: Publication) -> Bool {
+  claim result == @bears_out(publication)
+
   Publication { edition_id, reading, .. } = publication
   edition = @editions.get(edition_id) else return false
   reading.entries.map(entry => entry.place) == edition.numbering.places()
@@ -244,25 +288,33 @@ pub State is saved_state.Stored {
 
     only_librarians_publish =
       publications.all_changes(before.publications, (_, _, _) => is_librarian)
-    tx.guard_rule("only a librarian publishes or withdraws", only_librarians_publish)
+    kept_only_librarians_publish =
+      tx.keeps_rule("only a librarian publishes or withdraws", only_librarians_publish)
+    proved require kept_only_librarians_publish
 
     publications_are_fixed = publications.all_changes(before.publications, (_, earlier, later) => {
       earlier is none or later is none
     })
 
-    tx.guard_rule("a publication never changes", publications_are_fixed)
+    kept_publications_are_fixed =
+      tx.keeps_rule("a publication never changes", publications_are_fixed)
+    proved require kept_publications_are_fixed
 
     new_ones_fit = publications.all_changes(before.publications, (_, _, later) => {
       later is not some(publication) or after.supports(publication)
     })
 
-    tx.guard_rule("a new publication has its edition's sides and scans", new_ones_fit)
+    kept_new_ones_fit =
+      tx.keeps_rule("a new publication has its edition's sides and scans", new_ones_fit)
+    proved require kept_new_ones_fit
 
     published_scans_stay = scans.all_changes(before.scans, (key, earlier, _) => {
       earlier is none or publications.count_by(it => it.scan, key) == 0
     })
 
-    tx.guard_rule("a published scan stays as it is", published_scans_stay)
+    kept_published_scans_stay =
+      tx.keeps_rule("a published scan stays as it is", published_scans_stay)
+    proved require kept_published_scans_stay
 
     published_copies_stay = copies.all_changes(before.copies, (id, earlier, later) => {
       earlier is none
@@ -270,7 +322,9 @@ pub State is saved_state.Stored {
         or publications.count_by(it => it.printing, id) == 0
     })
 
-    tx.guard_rule("a published copy stays in its edition", published_copies_stay)
+    kept_published_copies_stay =
+      tx.keeps_rule("a published copy stays in its edition", published_copies_stay)
+    proved require kept_published_copies_stay
 
     published_leaves_stay = editions.all_changes(before.editions, (id, earlier, later) => {
       was = earlier else return true
@@ -278,7 +332,9 @@ pub State is saved_state.Stored {
         or (later is some(now) and now.numbering.leaves() == was.numbering.leaves())
     })
 
-    tx.guard_rule("a published edition keeps its leaves", published_leaves_stay)
+    kept_published_leaves_stay =
+      tx.keeps_rule("a published edition keeps its leaves", published_leaves_stay)
+    proved require kept_published_leaves_stay
 
     // Otherwise a librarian could appoint a second account, and come back after being dismissed.
     // This one is only guarded, since a proof can't know that a change begins with no new roles.
@@ -307,5 +363,9 @@ pub State is saved_state.Stored {
       ),
       message: "An edition can have at most 20 publications.",
     )
+
+    if not tx.skips_proof {
+      proved require if before.is_valid() { after.is_valid() }
+    }
   }
 }
