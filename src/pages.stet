@@ -121,6 +121,15 @@ fn figure(side: SideView) -> Html {
 
 // What a caption says after its leaf and side.
 fn marks(side: SideView) -> List<Text> {
+  claim if side.source is :substitute and side.scan is some(scan) {
+    result.has("Substitute from {scan.from_copy.name}")
+  }
+
+  claim result.has("Illegible") == (side.scan?.legibility == some(:illegible))
+  claim if side.source is not :substitute {
+    every text in result { text == "Illegible" }
+  }
+
   var found = List<Text>()
   scan = side.scan else return found
   if side.source is :substitute { found.push("Substitute from {scan.from_copy.name}") }
