@@ -41,6 +41,9 @@ Rules 4 and 5 are about the moment that a reading is assembled. A publication ke
 - Any change to the label of a published scan is refused, even from `"12"` to `"12-13"` for the same leaf.
 - A published edition's title and blocks can still be corrected, and its pages show the new ones. Its numbering can be reworded, so long as the leaves stay the same.
 - A `copy_id` or an `edition_id` that's null counts as left out. Two publications may have the same title, and a title can't be changed.
+- A repeat of `POST /publications` under the same `idempotency-key` never publishes twice. If the first reply was over 1 MiB, the repeat gets 409 `already_done`, and the id is in the edition's list.
+- A page's pictures are the reading's own downloads, at full size, and a browser doesn't keep them between visits. One that has scripts turned off fetches them all at once.
+- On a page, a leaf that bears several numbers goes by its whole label, as in `#leaf-12-13-front`.
 - Any librarian can withdraw any publication, and it outlasts the dismissal of whoever published it.
 - A librarian can change the role only of someone whom they outrank. A head librarian outranks other librarians, but not another head.
 - A librarian who isn't a head gets 403 for appointing a librarian, even if no account has that name. Dismissing someone doesn't dismiss those whom they appointed.

@@ -2,7 +2,7 @@
 
 An HTTP service that orders scans of loose scripture leaves, finds missing sides and assembles a reading copy from several printings of the same blocks.
 
-An **edition** is one volume as it was carved on one set of blocks, and has the leaf numbering. A **copy** is one stack of leaves printed from those blocks. A **scan** is a picture of one side of one of a copy's leaves.
+An **edition** is one volume as it was carved on one set of blocks, and has the leaf numbering. A **copy** is one stack of leaves printed from those blocks. A **scan** is a picture of one side of one of a copy's leaves. A **publication** is a reading that a librarian has fixed, so that it stays the same as more scans come in.
 
 ## Running it
 
@@ -26,6 +26,22 @@ That creates the head librarian's account, listens on 127.0.0.1:8080 (`HOST`, `P
     curl -s "$S/copies/$COPY/scans?leaf=2-3&side=front&legibility=legible" -H "$ANN" --data-binary @leaf.jpg
     curl -s $S/copies/$COPY/rescans
     curl -s $S/copies/$COPY/reading
+
+## Publishing a reading
+
+A live reading changes as scans come in. Check it in a browser, and then publish it, to give that same one to a class:
+
+    echo "http://$S/copies/$COPY/reading/page"
+    PUBLICATION=$(curl -s $S/publications -H "$PEMA" --json "{\"title\": \"Winter retreat\", \"copy_id\": \"$COPY\"}" | field id)
+    echo "http://$S/publications/$PUBLICATION/page"
+
+Anyone can open that address, and adding `#leaf-2-3-front` opens it at that side. A publication is of the reading at the moment that it's made, so look through its own page before you give it out. Send `edition_id` in place of `copy_id` for the reading with the fewest switches.
+
+Its `improvable` counts the sides that are a gap where the edition now has a scan, or illegible where it now has a legible one. When that's worth it, publish again. A renamed copy shows its new name, and nothing else in its `reading` changes.
+
+Until it's withdrawn, these get 409 with its id in the message: removing or relabeling a scan that it uses, moving or deleting its main copy or one that supplies it, changing its edition's leaves, and deleting its edition. To withdraw it, which removes no scan:
+
+    curl -s -X DELETE $S/publications/$PUBLICATION -H "$PEMA"
 
 ## If the head librarian's password is lost or leaked
 
@@ -58,13 +74,18 @@ A head who can still log in may instead change a leaked password with `POST /pas
 | `GET /copies/:id/uploads` | librarian | The copy's `scans`, each also with `uploaded_by`, the name of the account that sent it |
 | `GET /copies/:id/reading` | anyone | That copy, with its damaged places filled from others |
 | `GET /editions/:id/reading` | anyone | The reading with the fewest switches, from whichever copies |
+| `POST /publications` | librarian | `title`, and one of `copy_id` and `edition_id`. An edition can have 20 |
+| `GET /publications/:id` | anyone | Its `id`, `title`, `edition_id`, `improvable` and `reading` |
+| `GET /editions/:id/publications` | anyone | The `id` and `title` of each of its `publications`, oldest first |
+| `DELETE /publications/:id` | librarian | Withdraws it |
+| `GET /publications/:id/page`, `/copies/:id/reading/page`, `/editions/:id/reading/page` | anyone | That reading as a web page, to read or print |
 | `GET /copies/:id/rescans` | anyone | The sides that are `missing` or `illegible`. One `is_urgent` if no copy has it legibly |
 
 A **numbering** runs from `first_leaf` (1 if it's left out) to `last_leaf`. In `irregular_leaves`, `"12.1"` is the first leaf inserted after 12, and `"12-13"` is one leaf that bears both numbers. `skipped_numbers` are on no leaf.
 
 A **reading** has its `main_copy`, counts of `switches`, `substitutes`, `illegible` sides and `gaps`, and its `sides` in order. Each side has a `leaf`, a `side` and a `source`, which is `main`, `substitute` or `gap`. Unless it's a gap, its `scan` has `from_copy`, `legibility`, a `url` to download and the `file_name` that a browser or `curl -OJ` saves it under. Those names sort in reading order, and identify substitutes.
 
-**Volunteers are trusted.** They have no quota, and a picture isn't checked past its first bytes, so a broken file that's labeled legible takes the place of an earlier, good scan in a reading. The copy's list of uploads says who sent it. Removing the broken scan, or relabeling it illegible, brings the earlier one back.
+**Volunteers are trusted.** They have no quota, and a picture isn't checked past its first bytes, so a broken file that's labeled legible takes the place of an earlier, good scan in a reading. The copy's list of uploads says who sent it. Removing the broken scan, or relabeling it illegible, brings the earlier one back. A publication that uses it has to be withdrawn first.
 
 ## What's proved
 
@@ -73,7 +94,7 @@ A **reading** has its `main_copy`, counts of `switches`, `substitutes`, `illegib
 - In a sound numbering, each number that isn't skipped is on exactly one leaf, each recorded inserted or joined leaf is there, and no leaf comes twice. The leaves are in the order of their numbers, and inserted ones follow their number in their own order.
 - A scan's `is_placed` is false, and it's among its copy's `unplaced_scans`, exactly when its label matches no expected side.
 
-**A reading,** from the stored rows to the reply that's about to be written as JSON
+**A live reading,** from the stored rows to the reply that's about to be written as JSON
 - It has one entry for the front and then one for the back of each leaf, in order.
 - Each scan in it is a stored scan of that side, from a copy of the same edition. Its `url` has that scan's id and its `file_name`, and its `legibility` and `from_copy` are as they're stored.
 - A side is a gap only if no such scan is stored, and is illegible only if none is legible.
@@ -82,7 +103,14 @@ A **reading** has its `main_copy`, counts of `switches`, `substitutes`, `illegib
 - A scan is marked as a substitute exactly when it isn't from the main copy, and its `file_name` then says so, with its copy's id.
 - The counts of switches, substitutes, illegible sides and gaps are those of the sides in the reply.
 
-**A rescan list,** over the same stretch
+**A publication**
+- When it's assembled, it's a reading of the copy or the edition that was named, and its scans are chosen by the same rules as a live one's.
+- Only a librarian publishes or withdraws. No route alters a stored publication, removes or relabels a scan that it uses, moves or deletes a copy that it names, or changes its edition's leaves.
+- So after any change, it still has exactly its edition's expected sides, and each of its scans is a stored scan of that side from one of that edition's copies.
+- The reply that's about to be written as JSON has the stored sides, marks and scans, with the copies' present names. Its `improvable` counts just the sides that are described above.
+- The marks that are chosen for a page's caption include "Substitute from" with the copy's name for each substitute and for no other side, and "Illegible" exactly where that applies. Writing them into the page is only tested.
+
+**A rescan list,** over the same stretch as a reading
 - It has just the sides of which the copy has no legible scan, once each and in reading order.
 - A side is `missing` exactly when the copy has no scan of it, and urgent exactly when no copy of the edition has a legible one.
 
@@ -98,19 +126,23 @@ A **reading** has its `main_copy`, counts of `switches`, `substitutes`, `illegib
 
 The proofs take the server library's word for its tables and for who is calling, and people's word for their labels and for which blocks a copy came from. They're about calls that return, so they don't rule out a request that panics or runs out of time.
 
-**Only checked as a change is saved:** that no other change makes a librarian unless it's a head's, as a start with a new name is, and the limits of 30 copies in an edition and 10,000 scans in a copy.
+**Only checked as a change is saved:** that no other change makes a librarian unless it's a head's, as a start with a new name is, and the limits of 30 copies and 20 publications in an edition and 10,000 scans in a copy.
 
 **Only tested:**
 - That a valid request is accepted, and saves the label or the removal that it asked for, on the scan that it named.
 - Reading and writing labels and JSON, and that a route passes its id to the proved code and sends its answer.
 - That a `url` downloads the picture that was uploaded, under its `file_name`, and the rest of a file name, including that the names sort in order.
 - Choosing the newest of a copy's equally legible scans, and an edition's main copy.
+- That a publication equals the live reading of its moment, and keeps the same file names and pictures across a restart. That a change which it's in the way of gets 409 with its id, and that it's in the way of no other.
+- A page's HTML: that it has exactly its reading's sides in order, with their marks and pictures, and its titles, counts and links.
 - That no scan is listed twice, and the order of a list of scans.
 - That a new password ends the old one and every earlier token, even across a restart, a crash, a race or a repeated request.
 - What a start does to the heads, and what's in the list of roles.
 - That the list of uploads names the right accounts, and that no other reply names an uploader.
 - The rest of accounts and roles, surviving crashes and bad disks, and the other limits.
 
-src/model.tests compares the whole of every reading, rescan list, list of scans and list of uploads with a plain model, through HTTP, after each upload, relabeling, removal, renumbering, move and power failure. It runs six long histories every time, as well as generated ones.
+**Not tested:** how a browser lays out, loads and prints a page (src/pages.style.html).
 
-slow/fullest-edition.sh fills an edition to its limits through the built server, while several readers ask for every list and reading. It takes a few minutes, so CI doesn't run it.
+src/model.tests compares the whole of every reading, publication, rescan list, list of scans and list of uploads with a plain model, and every page's sides too, through HTTP, after each upload, relabeling, removal, renumbering, move, publication, withdrawal and power failure. It runs ten long histories every time, as well as generated ones.
+
+slow/fullest-edition.sh fills an edition to its limits through the built server, while several readers ask for every list, reading and page, and then publishes it 20 times. It takes a few minutes, so CI doesn't run it.
