@@ -10,7 +10,7 @@ None.
 4. An illegible scan is never chosen when a legible one is available, and there's no gap where there's a scan.
 5. A reading switches copies as seldom as possible.
 6. A side is on a copy's rescan list exactly when that copy has no legible scan of it, and is listed once and in reading order.
-7. A scan that was accepted is never lost or altered, unless its volunteer or a librarian removes it or corrects its label. No upload or change to the catalog does either.
+7. A scan that was accepted is never lost or altered, unless its volunteer or a librarian removes it, moves it or corrects its label. No upload, change to the catalog or move of another scan does any of those.
 8. A numbering is refused exactly when it contradicts itself.
 9. A scan is called unplaced exactly when its label matches no expected side.
 10. Nobody becomes a librarian except by a head librarian's appointment or a start with a new name.
@@ -19,6 +19,8 @@ None.
 13. Until it's withdrawn, a publication gives the same sides, marks and pictures, whatever anyone does, and across restarts.
 14. A publication always has exactly its edition's expected sides, and its pictures are scans of those sides from that edition's copies.
 15. A page shows exactly its reading's sides, in order, and never a substitute without its copy's name.
+16. A moved scan is in exactly one copy, with the same picture and uploader, even after a crash.
+17. A correction of a scan that's refused changes nothing, neither its copy nor its label.
 
 Rules 4 and 5 are about the moment that a reading is assembled. A publication keeps that moment's choices, and `improvable` counts the sides where rule 4 would now choose better.
 
@@ -30,7 +32,7 @@ Rules 4 and 5 are about the moment that a reading is assembled. A publication ke
 - `"12-14"` bears 13 too. A second leaf that's numbered 12 is recorded as `"12.1"`: a plain `"12"` among the irregular leaves is accepted, and adds no leaf.
 - A scan of a leaf that bears several numbers may be labeled with any one of them.
 - A scan whose label matches no leaf is kept, with `is_placed` false. It's in no reading, and is listed under its copy's `unplaced_scans` until the label or the numbering is corrected.
-- Of one copy's equally legible scans of a side, the newest is used. A newer illegible scan never displaces a legible one.
+- Of one copy's equally legible scans of a side, the newest is used. A newer illegible scan never displaces a legible one. A scan's age is that of its upload, even after a move.
 - A switch is a side from another copy than the scan before it. A gap neither makes nor hides one.
 - Legibility comes before switches. Where every scan of a side is illegible, a copy's reading uses its own if it has one.
 - The main copy of an edition's reading is the one that supplies the most sides, or on a tie the one that comes first.
@@ -39,8 +41,11 @@ Rules 4 and 5 are about the moment that a reading is assembled. A publication ke
 - A copy can be deleted only once it has no scans, and an edition only once it has no copies. If a publication is in the way too, the 409 is about the publication.
 - Where several publications are in the way of a change, its 409 gives the oldest one's id. A change that's invalid anyway gets its 400 first.
 - Any change to the label of a published scan is refused, even from `"12"` to `"12-13"` for the same leaf.
+- A published scan can't be moved, even within its edition, since that would break rule 13. It gets the publication's 409, even if the other copy is full too. Any other scan may be moved into or out of a published copy.
+- A moved scan's old address gets 404 for every request, including a repeat of the move, unless that has the same `idempotency-key`.
 - A published edition's title and blocks can still be corrected, and its pages show the new ones. Its numbering can be reworded, so long as the leaves stay the same.
-- A `copy_id` or an `edition_id` that's null counts as left out. Two publications may have the same title, and a title can't be changed.
+- In `POST /publications`, a `copy_id` or an `edition_id` that's null counts as left out. In a `PATCH`, it gets 400.
+- Two publications may have the same title, and a title can't be changed.
 - A repeat of `POST /publications` under the same `idempotency-key` never publishes twice. If the first reply was over 1 MiB, the repeat gets 409 `already_done`, and the id is in the edition's list.
 - A page's pictures are the reading's own downloads, at full size, and a browser doesn't keep them between visits. One that has scripts turned off fetches them all at once.
 - On a page, a leaf that bears several numbers goes by its whole label, as in `#leaf-12-13-front`.
