@@ -38,6 +38,11 @@ pub data Scan {
   format: ImageFormat,
 }
 
+// This names what may change, so that it also covers any field that's added to Scan.
+fn Scan.differs_only_in_label(self, was: Scan) -> Bool {
+  self == Scan { ..was, place: @place, legibility: @legibility }
+}
+
 // A reading as it was when a librarian published it. It has its copies' ids and not their names, so
 // that it follows a renaming.
 pub data Publication { title: Name, edition_id: Text, reading: Reading }
@@ -203,6 +208,21 @@ fn State.is_copy_of(self, edition_id: Str, copy_id: Str) -> Bool {
   @copies.get(copy_id) is some(printing) and printing.edition_id == edition_id
 }
 
+// Whether any two rows of scans that changed are one scan's, leaving a copy and arriving in
+// another.
+fn moves_one_scan(before: State, after: State) -> Bool {
+  after.scans.all_changes(before.scans, (key, earlier, later) => {
+    after.scans.all_changes(before.scans, (other_key, other_earlier, other_later) => {
+      key == other_key or match (earlier, later, other_earlier, other_later) {
+        (some(was), none, none, some(now)) | (none, some(now), some(was), none) => {
+          key.1 == other_key.1 and now.differs_only_in_label(was)
+        }
+        else => false
+      }
+    })
+  })
+}
+
 pub const database = saved_state.Database<State>.new()
 
 pub State is saved_state.Stored {
@@ -261,10 +281,9 @@ pub State is saved_state.Stored {
       tx.keeps_rule("only its volunteer or a librarian changes a scan", scans_are_safe)
     proved require kept_scans_are_safe
 
-    // This names what may change, so that it also covers any field that's added to Scan.
     only_labels_change = scans.all_changes(before.scans, (_, earlier, later) => {
       (some(was), some(now)) = (earlier, later) else return true
-      now == Scan { ..was, place: now.place, legibility: now.legibility }
+      now.differs_only_in_label(was)
     })
 
     kept_only_labels_change = tx.keeps_rule("only a scan's label ever changes", only_labels_change)
@@ -279,12 +298,16 @@ pub State is saved_state.Stored {
     proved require kept_scans_are_spared
 
     // A volunteer's rights would otherwise let a rescan erase their earlier scan, which may be the
-    // better one.
+    // better one. A move adds a row too, and may remove just the row that the scan came from.
     nothing_is_added = scans.all_changes(before.scans, (_, earlier, _) => earlier is not none)
-    uploads_only_add = nothing_is_added or scans.all_old_rows(before.scans, _ => false)
-    kept_uploads_only_add =
-      tx.keeps_rule("an upload leaves every other scan as it is", uploads_only_add)
-    proved require kept_uploads_only_add
+    others_are_spared = nothing_is_added
+      or scans.all_old_rows(before.scans, _ => false)
+      or moves_one_scan(before, after)
+    kept_others_are_spared = tx.keeps_rule(
+      "an upload or a move leaves every picture, and every other scan, as it is",
+      others_are_spared,
+    )
+    proved require kept_others_are_spared
 
     only_librarians_publish =
       publications.all_changes(before.publications, (_, _, _) => is_librarian)

@@ -125,6 +125,55 @@ test "an upload leaves every other scan as it is" {
   })
 }
 
+// ## Moves
+
+// Temple has two scans of ann's, and the other copies have none.
+fn may_move(member: Str, role: Role, make_edit: fn(edit State)) -> Bool {
+  var library = small_library()
+  library.scans.put(("temple", "1"), scan_by("ann"))
+  for id in ["gift", "spare"] { library.copies.put(id, temple) }
+  is_allowed_in(library, member, role, state => {
+    state.scans.remove(("temple", "0"))
+    make_edit(edit state)
+  })
+}
+
+test "only its volunteer or a librarian moves a scan" {
+  (member, role) = (each("ann", "bo"), each(Role.all))
+  expect may_move(member, role, state => state.scans.put(("gift", "0"), scan_by("ann")))
+    == (role == :librarian or (member == "ann" and role == :volunteer))
+}
+
+test "a moved scan keeps its id, its picture and its volunteer" {
+  scan = scan_by("ann")
+  (id, altered) = each(
+    ("2", scan),
+    ("0", Scan { ..scan, image: attachments.fake_file("another picture") }),
+    ("0", Scan { ..scan, format: :png }),
+    ("0", Scan { ..scan, volunteer_id: "bo" }),
+  )
+  expect not may_move("bo", :librarian, state => state.scans.put(("gift", id), altered))
+
+  relabeled = Scan { ..scan, place: Place { leaf: :plain(2), side: :back }, legibility: :illegible }
+  expect may_move("bo", :librarian, state => state.scans.put(("gift", "0"), relabeled))
+}
+
+test "a move takes one scan to one copy, and leaves every other as it is" {
+  scan = scan_by("ann")
+  (key, row) = each(
+    (("spare", "0"), some(scan)),
+    (("temple", "0"), some(Scan { ..scan, legibility: :illegible })),
+    (("temple", "1"), some(Scan { ..scan, legibility: :illegible })),
+    (("temple", "1"), none),
+  )
+  expect not may_move("ann", :librarian, state => {
+    state.scans.put(("gift", "0"), scan)
+    if row is some(it) { state.scans.put(key, it) } else { state.scans.remove(key) }
+  })
+}
+
+// ## Roles
+
 // Returns whether the rules let someone of one rank give another to a new account.
 fn may_give(by_rank: Int, rank: Int) -> Bool {
   var tx = saved_state.fake_tx("ann", Moment.epoch(), by_rank)
@@ -213,6 +262,10 @@ test "a published scan stays as it is" {
   relabeled = Scan { ..scan_by("ann"), legibility: :illegible }
   expect librarian_may(state => state.scans.remove(("temple", id))) == (id == "1")
   expect librarian_may(state => state.scans.put(("temple", id), relabeled)) == (id == "1")
+  expect librarian_may(state => {
+    state.scans.remove(("temple", id))
+    state.scans.put(("gift", id), scan_by("ann"))
+  }) == (id == "1")
 }
 
 test "a published copy stays in its edition" {
