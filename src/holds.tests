@@ -1,7 +1,8 @@
 import tasks
 import server/scenarios { Reply, TestClient, anonymous, start }
 import ./scenes {
-  add_copy, add_edition, log_in, new_member, post_publication, post_scan, publish_copy, with_server,
+  add_copy, add_edition, log_in, move_scan, new_member, post_publication, post_scan, publish_copy,
+  with_server,
 }
 
 // Gift is the main copy and has no scans, Temple supplies leaf 1-2's front, and Spare is unused.
@@ -40,6 +41,7 @@ type Harm =
   | relabel_leaf
   | relabel_side
   | relabel_legibility
+  | move_scan
   | move_main
   | move_supplier
   | delete_main
@@ -51,6 +53,7 @@ fn Library.attempt(self, by: TestClient, harm: Harm) -> Reply {
     :relabel_leaf => by.patch(@scan, `{"leaf":"1-2"}`)
     :relabel_side => by.patch(@scan, `{"side":"back"}`)
     :relabel_legibility => by.patch(@scan, `{"legibility":"illegible"}`)
+    :move_scan => move_scan(by, @scan, @spare)
     :move_main => by.patch("/copies/{@gift}", @move)
     :move_supplier => by.patch("/copies/{@temple}", @move)
     :delete_main => by.delete("/copies/{@gift}")
@@ -98,11 +101,16 @@ test "a publication is in the way of nothing else" with scenarios {
     same_leaves = `{"title":"a","blocks":"b","numbering":{"last_leaf":4,"skipped_numbers":[4]}}`
     expect head.patch(edition, same_leaves).status() == 200
     expect ann.patch(scan, `{"leaf":"1","side":"front","legibility":"legible"}`).status() == 200
+    expect move_scan(ann, scan, temple).status() == 200
+    expect move_scan(ann, scan, "unknown").status() == 400
     expect head.patch("/copies/{spare}", move).status() == 200
     expect head.delete("/copies/{spare}").status() == 204
     rescan = post_scan(ann, temple, "1 front legible").text_at("url").trim_suffix("/image")
     expect ann.patch(rescan, `{"side":"back"}`).status() == 200
       and ann.delete(rescan).status() == 204
+
+    stray = post_scan(ann, temple, "1 front legible").text_at("url").trim_suffix("/image")
+    expect move_scan(ann, stray, gift).status() == 200
 
     renamed = "\{\"edition_id\":\"{edition.trim_prefix("/editions/")}\",\"name\":\"Shrine\"}"
     expect head.patch("/copies/{temple}", renamed).status() == 200

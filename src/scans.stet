@@ -1,4 +1,4 @@
-// The routes for uploading and downloading scans.
+// The routes for uploading, correcting and downloading scans.
 import error
 import json { Json }
 import server/attachments
@@ -17,7 +17,7 @@ const max_image_bytes = 100_000_000
 pub fn add_routes(edit router: http.Router<Text>) {
   router.read("GET /copies/:id/scans", list)
   router.stream("GET /copies/:id/scans/:scan_id/image", download)
-  router.write("PATCH /copies/:id/scans/:scan_id", relabel)
+  router.write("PATCH /copies/:id/scans/:scan_id", correct)
   router.write("DELETE /copies/:id/scans/:scan_id", delete)
   router.with(http.Options { max_body: max_image_bytes, stream_body: true }, group => {
     group.write_stream("POST /copies/:id/scans", upload)
@@ -26,7 +26,7 @@ pub fn add_routes(edit router: http.Router<Text>) {
 
 data Label is http.Query { leaf: Leaf, side: Side, legibility: Legibility }
 
-data Relabeling is Json { leaf: Leaf, side: Side, legibility: Legibility }
+data Correction is Json { copy_id: Text, leaf: Leaf, side: Side, legibility: Legibility }
 
 pub data ScanView is Json {
   id: Text,
@@ -207,24 +207,33 @@ fn scan_to_change(state: State, tx: Tx, copy_id: Str, id: Str) -> Scan {
   scan
 }
 
-fn relabel(
+fn correct(
   volunteer: Volunteer,
   request: Request,
   id: Str,
   scan_id: Str,
-  patch: http.Patch<Relabeling>,
+  patch: http.Patch<Correction>,
 ) -> Response {
   database.write(request, volunteer.caller, (state, tx) => {
-    var scan = scan_to_change(state, tx, id, scan_id)
-    Place { leaf, side } = scan.place
-    earlier = Relabeling { leaf, side, legibility: scan.legibility }
-    label = patch.applied_to(earlier)
-    if label != earlier { holds.check_scan_is_free(state, id, scan_id) }
-    scan.place = Place { leaf: label.leaf, side: label.side }
-    scan.legibility = label.legibility
-    state.scans.put((id, scan_id), scan)
-    http.json_of(200, view(id, scan_id, scan, numbering_of(state, id)))
+    Scan { place, legibility, .. } = scan_to_change(state, tx, id, scan_id)
+    earlier = Correction { copy_id: id, leaf: place.leaf, side: place.side, legibility }
+    wanted = patch.applied_to(earlier)
+    _ = error.check_field("copy_id", state.copies.get(wanted.copy_id), "isn't a copy")
+    if wanted != earlier { holds.check_scan_is_free(state, id, scan_id) }
+    http.json_of(200, refile(edit state, id, scan_id, wanted))
   })
+}
+
+// Gives a scan its label and its copy, and returns it as that copy lists it. It keeps its id, and
+// so its age.
+fn refile(edit state: State, copy_id: Str, id: Str, wanted: Correction) -> ScanView {
+  numbering = numbering_of(state, wanted.copy_id)
+  var scan = error.found(state.scans.get((copy_id, id)))
+  scan.place = Place { leaf: wanted.leaf, side: wanted.side }
+  scan.legibility = wanted.legibility
+  state.scans.remove((copy_id, id))
+  state.scans.insert((wanted.copy_id, id), scan)
+  view(wanted.copy_id, id, scan, numbering)
 }
 
 fn delete(volunteer: Volunteer, request: Request, id: Str, scan_id: Str) -> Response {

@@ -79,6 +79,11 @@ pub fn post_scan(volunteer: TestClient, copy_id: Str, label: Str) -> Reply {
   volunteer.call_with_bytes("POST", path, picture("{copy_id} {label}"))
 }
 
+// `path` is a scan's address, without "/image".
+pub fn move_scan(by: TestClient, path: Str, copy_id: Str) -> Reply {
+  by.patch(path, json.object().put("copy_id", copy_id).finish())
+}
+
 // The name that a browser gives a download, even if the link to it suggests another.
 pub fn saved_name(download: Reply) -> Text {
   download.header("content-disposition").split('"').get(1) else panic("it has no file name")
