@@ -43,6 +43,7 @@ type Photos = List<Photo> where it.size <= 12
 type Action =
   | upload(Photos)
   | relabel(Person, u8, Label)
+  | move_scan(Person, u8, Shelf, Label?)
   | delete(Person, u8)
   | renumber(Blocks, Layout)
   | move(Shelf, Blocks)
@@ -153,7 +154,15 @@ data SentReading is Json {
   sides: List<SentSide>,
 }
 
-data SentScan { id: Text, leaf: Text, side: Face, legibility: Clarity, is_placed: Bool, url: Text }
+data SentScan is Json {
+  id: Text,
+  leaf: Text,
+  side: Face,
+  legibility: Clarity,
+  is_placed: Bool,
+  url: Text,
+}
+
 data SentScans is Json { scans: List<SentScan> }
 
 data SentUpload {
@@ -400,6 +409,10 @@ fn Model.is_accepted(
   false
 }
 
+fn Label.fields(self) -> json.Writer {
+  json.object().put("leaf", @mark.text).put("side", @face.name).put("legibility", @clarity.name)
+}
+
 // Gives a scan a new label, or removes it if there's none.
 fn Model.change_scan(edit self, people: [TestClient], by: Person, pick: u8, new_label: Label?) {
   if @saved.is_empty() { return }
@@ -408,11 +421,7 @@ fn Model.change_scan(edit self, people: [TestClient], by: Person, pick: u8, new_
   path = scan.url.trim_suffix("/image")
   is_allowed = by is :head or by == scan.photo.by
   if new_label is some(label) {
-    fields = json.object()
-      .put("leaf", label.mark.text)
-      .put("side", label.face.name)
-      .put("legibility", label.clarity.name)
-    reply = people[Int(by)].patch(path, fields.finish())
+    reply = people[Int(by)].patch(path, label.fields().finish())
     if not is_allowed {
       expect reply.status() == 403
     } else if @is_accepted(reply, 200, it => it.uses(scan) and label != scan.photo.label) {
@@ -425,6 +434,32 @@ fn Model.change_scan(edit self, people: [TestClient], by: Person, pick: u8, new_
     } else if @is_accepted(reply, 204, it => it.uses(scan)) {
       expect anonymous().get(@saved.remove(at).url).status() == 404
     }
+  }
+}
+
+// The scan stays where it is in `saved`, since it keeps its age.
+fn Model.move_scan(
+  edit self,
+  people: [TestClient],
+  by: Person,
+  pick: u8,
+  shelf: Shelf,
+  new_label: Label?,
+) {
+  if @saved.is_empty() { return }
+  at = Int(pick) % @saved.size
+  scan = @saved[at]
+  copy_id = @copy_ids[Int(shelf)]
+  photo = Photo { ..scan.photo, shelf, label: new_label else scan.photo.label }
+  fields = if new_label is some(label) { label.fields() } else { json.object() }
+  reply =
+    people[Int(by)].patch(scan.url.trim_suffix("/image"), fields.put("copy_id", copy_id).finish())
+  if by is not :head and by != scan.photo.by {
+    expect reply.status() == 403
+  } else if @is_accepted(reply, 200, it => it.uses(scan) and photo != scan.photo) {
+    @saved[at] = Saved { ..scan, photo, url: "/copies/{copy_id}/scans/{scan.id}/image" }
+    expect @sent_scans(shelf).has(json.decode_strict<SentScan>(reply.body))
+    expect anonymous().get(scan.url).status() == (if shelf == scan.photo.shelf { 200 } else { 404 })
   }
 }
 
@@ -455,6 +490,7 @@ fn Model.act(edit self, people: [TestClient], action: Action) {
   match action {
     :upload(photos) => for photo in photos { @upload(people[Int(photo.by)], photo) }
     :relabel(by, pick, label) => @change_scan(people, by, pick, label)
+    :move_scan(by, pick, shelf, label) => @move_scan(people, by, pick, shelf, label)
     :delete(by, pick) => @change_scan(people, by, pick, none)
     :renumber(blocks, layout) => @renumber(head, blocks, layout)
     :move(shelf, blocks) => {
@@ -574,5 +610,20 @@ test "a long history with publications agrees with the model" with scenarios {
   set_time_limit(120s)
   var rng = random.new(each(6..10)), actions = List<Action>()
   for _ in 0..8 { actions.append(some_round(edit rng)) }
+  with_server(() => compare_with_model(actions))
+}
+
+fn some_scan_move(edit rng: Rng) -> Action {
+  label: Label? = if rng.chance(0.4) { some_label(edit rng) } else { none }
+  :move_scan(one_of(edit rng, Person.all), u8(rng.below(256)), one_of(edit rng, Shelf.all), label)
+}
+
+test "a long history with moved scans agrees with the model" with scenarios {
+  set_time_limit(120s)
+  var rng = random.new(each(10..13)), actions = List<Action>()
+  for _ in 0..5 {
+    for action in some_round(edit rng) { actions.extend([action, some_scan_move(edit rng)]) }
+  }
+
   with_server(() => compare_with_model(actions))
 }
