@@ -57,7 +57,11 @@ pub fn main() {
   }
 
   // One copy's scans can take many gigabytes. What limits them is their number, in `State.rules`.
-  files = attachments.Options { max_bytes_per_owner: system.no_limit }
+  // The library's own count won't do, since a file stays with its first owner when its scan moves.
+  files = attachments.Options {
+    max_bytes_per_owner: system.no_limit,
+    max_files_per_owner: system.no_limit,
+  }
 
   // Check the settings first, since opening the data may upgrade it, and that can't be undone.
   http_config.validate(host)

@@ -61,6 +61,13 @@ fn add_longest_edition(api: web.Client) -> Edition {
   api.post_json<Edition>("/editions", fields.finish())
 }
 
+fn add_copies(api: web.Client, edition: Edition, count: Size) -> List<Text> {
+  List.filled_by(count, _ => {
+    fields = json.object().put("edition_id", edition.id).put("name", "ཀ".repeat(500))
+    api.post_json<Added>("/copies", fields.finish()).id
+  })
+}
+
 fn picture(size: Size) -> List<u8> {
   var bytes: List<u8> = [0xff, 0xd8, 0xff, 0xe0]
   bytes.grow_to(size, 7)
@@ -99,6 +106,57 @@ fn read_everything(api: web.Client, edition_id: Str, copy_id: Str) {
   _ = tasks.map_index(4, _ => api.get_json<Uploads>("/copies/{copy_id}/uploads").scans.size)
 }
 
+// Moves a scan and labels it as a back, and returns the status.
+fn move(api: web.Client, scan_id: Str, from: Str, to: Str) -> u16? {
+  fields = json.object().put("copy_id", to).put("side", "back").finish()
+  request = web.Request { method: "PATCH", body: :bytes("application/json", copy fields.bytes) }
+  api.send("/copies/{from}/scans/{scan_id}", request).status()
+}
+
+// `full` has 10,000 scans, and `own` is one of its backs. It ends up with the same ones.
+fn move_at_the_limit(api: web.Client, full: Str, own: Str) {
+  edition = add_longest_edition(api)
+  other = add_copies(api, edition, 1)[0]
+  small = picture(100)
+  upload = api.post(upload_path(edition, other, 0, true), :bytes("image/jpeg", small))
+  stray = json.decode<Added>(upload.body).id
+  check(move(api, stray, other, full) == 409, "a copy took too many scans by a move")
+  left = api.get_json<Scans>("/copies/{other}/scans").scans
+  check(left.size == 1 and left[0].side == "front", "a refused move changed a scan")
+  image = api.request("/copies/{other}/scans/{stray}/image", web.Request {})
+  check(image.body == small, "a refused move lost a picture")
+
+  check(move(api, own, full, full) == 200, "a scan couldn't stay in a full copy")
+  check(move(api, own, full, other) == 200, "a scan couldn't leave a full copy")
+  check(move(api, own, other, full) == 200, "a move couldn't fill a copy")
+}
+
+// Every scan of eleven copies is sent to a twelfth, and moved from there. At the largest size,
+// that's more files than the server library would let one copy upload by default.
+fn move_many(api: web.Client, per_copy: Int) {
+  edition = add_longest_edition(api)
+  copies = add_copies(api, edition, 12)
+  small = picture(100)
+  for copy_id in copies[1..] {
+    _ = tasks.map_index(per_copy, 32, i => {
+      upload =
+        api.post(upload_path(edition, copies[0], i % 5000, true), :bytes("image/jpeg", small))
+      status = move(api, json.decode<Added>(upload.body).id, copies[0], copy_id)
+      check(status == 200, "a move was refused")
+    })
+
+    check(
+      api.get_json<Scans>("/copies/{copy_id}/scans").scans.size == per_copy,
+      "moved scans are lost",
+    )
+  }
+
+  check(
+    api.get_json<Scans>("/copies/{copies[0]}/scans").scans.is_empty(),
+    "moved scans stayed behind",
+  )
+}
+
 // Publishes a copy as often as its edition allows, and returns the last publication.
 fn publish_twenty(api: web.Client, copy_id: Str) -> Publication {
   fields = json.object().put("title", "ཀ".repeat(500)).put("copy_id", copy_id).finish()
@@ -133,10 +191,7 @@ fn main() {
   api.auth = web.bearer_from_secret(copy token, url)
 
   edition = add_longest_edition(api)
-  copies = List.filled_by(30, _ => {
-    fields = json.object().put("edition_id", edition.id).put("name", "ཀ".repeat(500))
-    api.post_json<Added>("/copies", fields.finish()).id
-  })
+  copies = add_copies(api, edition, 30)
 
   // The first copy has as many scans as it may, and every tenth side of it is illegible. The others
   // each have the first hundred sides, unless SCANS_PER_COPY asks for more.
@@ -159,6 +214,7 @@ fn main() {
   one_more = api.send(path, web.Request { method: "POST", body: :bytes("image/jpeg", small) })
   check(one_more.status() == 409, "a copy took too many scans")
 
+  move_at_the_limit(api, copies[0], last.id)
   published = publish_twenty(api, copies[0])
 
   // It's all really on the disk.
@@ -192,6 +248,8 @@ fn main() {
   removal = api.send("/copies/{copies[0]}/scans/{last.id}", web.Request { method: "DELETE" })
   check(removal.status() == 409, "a published scan was removed")
   _ = api.request("/publications/{published.id}", web.Request { method: "DELETE" })
+
+  move_many(api, per_copy)
 
   // On Windows, :term is a kill.
   stopped = exec.stop(server, :term, 10s)
