@@ -227,6 +227,29 @@ fn correct(
 // Gives a scan its label and its copy, and returns it as that copy lists it. It keeps its id, and
 // so its age.
 fn refile(edit state: State, copy_id: Str, id: Str, wanted: Correction) -> ScanView {
+  claim if succeeds {
+    (old state).scans.row((copy_id, id)) is some(was)
+      and state.scans.row((wanted.copy_id, id)) is some(now)
+      and now == Scan {
+        ..was,
+        place: Place { leaf: wanted.leaf, side: wanted.side },
+        legibility: wanted.legibility,
+      }
+      and state.numbering_at(wanted.copy_id) is some(numbering)
+      and result.id == id
+      and result.describes(wanted.copy_id, now, numbering)
+  }
+
+  // It leaves nothing behind, and no other scan comes, goes or changes.
+  claim if succeeds {
+    every key: (Text, Text) {
+      if key != (wanted.copy_id, id) {
+        state.scans.row(key)
+          == (if key == (copy_id, id) { none } else { (old state).scans.row(key) })
+      }
+    }
+  }
+
   numbering = numbering_of(state, wanted.copy_id)
   var scan = error.found(state.scans.get((copy_id, id)))
   scan.place = Place { leaf: wanted.leaf, side: wanted.side }
