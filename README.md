@@ -27,6 +27,16 @@ That creates the head librarian's account, listens on 127.0.0.1:8080 (`HOST`, `P
     curl -s $S/copies/$COPY/rescans
     curl -s $S/copies/$COPY/reading
 
+## Moving a scan that went to the wrong copy
+
+Its volunteer or a librarian sends the right copy's id, alone or with any of `leaf`, `side` and `legibility`. That copy may be of another edition. Here a scan of Hermitage was sent to Temple:
+
+    HERMITAGE=$(curl -s $S/copies -H "$PEMA" --json "{\"edition_id\": \"$EDITION\", \"name\": \"Hermitage\"}" | field id)
+    SCAN=$(curl -s "$S/copies/$COPY/scans?leaf=1&side=front&legibility=legible" -H "$ANN" --data-binary @leaf.jpg | field id)
+    curl -s -X PATCH $S/copies/$COPY/scans/$SCAN -H "$ANN" --json "{\"copy_id\": \"$HERMITAGE\"}"
+
+The reply has its new `url`, and the old one gets 404. It keeps its `id`, its picture, its uploader and its age, so it doesn't take the place of an equally legible scan that was uploaded to that copy later. An unknown `copy_id` gets 400. A copy that already has 10,000 scans gets 409, and so does a scan that a publication uses. A request that's refused changes neither the copy nor the label.
+
 ## Publishing a reading
 
 A live reading changes as scans come in. Check it in a browser, and then publish it, to give that same one to a class:
@@ -39,7 +49,7 @@ Anyone can open that address, and adding `#leaf-2-3-front` opens it at that side
 
 Its `improvable` counts the sides that are a gap where the edition now has a scan, or illegible where it now has a legible one. When that's worth it, publish again. A renamed copy shows its new name, and nothing else in its `reading` changes.
 
-Until it's withdrawn, these get 409 with its id in the message: removing or relabeling a scan that it uses, moving or deleting its main copy or one that supplies it, changing its edition's leaves, and deleting its edition. To withdraw it, which removes no scan:
+Until it's withdrawn, these get 409 with its id in the message: removing, relabeling or moving a scan that it uses, moving or deleting its main copy or one that supplies it, changing its edition's leaves, and deleting its edition. To withdraw it, which removes no scan:
 
     curl -s -X DELETE $S/publications/$PUBLICATION -H "$PEMA"
 
@@ -69,7 +79,7 @@ A head who can still log in may instead change a leaked password with `POST /pas
 | `GET /editions/:id/copies`, `/copies/:id` | anyone | |
 | `POST /copies`, `PATCH` or `DELETE /copies/:id` | librarian | `edition_id`, `name` |
 | `POST /copies/:id/scans?leaf=&side=&legibility=` | volunteer | The body is a JPEG, PNG or WebP. `side` is `front` or `back`, and `legibility` is `legible` or `illegible`. An `idempotency-key` header makes a retry safe |
-| `PATCH` or `DELETE /copies/:id/scans/:scan_id` | its volunteer, or a librarian | `leaf`, `side`, `legibility` |
+| `PATCH` or `DELETE /copies/:id/scans/:scan_id` | its volunteer, or a librarian | `leaf`, `side`, `legibility`, and `copy_id` to move it |
 | `GET /copies/:id/scans`, `/copies/:id/scans/:scan_id/image` | anyone | The copy's scans, or one's picture. `?file_name=` names the download |
 | `GET /copies/:id/uploads` | librarian | The copy's `scans`, each also with `uploaded_by`, the name of the account that sent it |
 | `GET /copies/:id/reading` | anyone | That copy, with its damaged places filled from others |
@@ -105,7 +115,7 @@ A **reading** has its `main_copy`, counts of `switches`, `substitutes`, `illegib
 
 **A publication**
 - When it's assembled, it's a reading of the copy or the edition that was named, and its scans are chosen by the same rules as a live one's.
-- Only a librarian publishes or withdraws. No route alters a stored publication, removes or relabels a scan that it uses, moves or deletes a copy that it names, or changes its edition's leaves.
+- Only a librarian publishes or withdraws. No route alters a stored publication, removes, relabels or moves a scan that it uses, moves or deletes a copy that it names, or changes its edition's leaves.
 - So after any change, it still has exactly its edition's expected sides, and each of its scans is a stored scan of that side from one of that edition's copies.
 - The reply that's about to be written as JSON has the stored sides, marks and scans, with the copies' present names. Its `improvable` counts just the sides that are described above.
 - The marks that are chosen for a page's caption include "Substitute from" with the copy's name for each substitute and for no other side, and "Illegible" exactly where that applies. Writing them into the page is only tested.
@@ -116,9 +126,13 @@ A **reading** has its `main_copy`, counts of `switches`, `substitutes`, `illegib
 
 **Every route's changes,** which are also checked as they're saved
 - Only a librarian changes the catalog, and such a change never removes or alters a scan.
-- Only its volunteer or a librarian removes or relabels a scan. Its picture, format and volunteer never change.
-- An upload never removes or alters another scan.
+- Only its volunteer or a librarian removes, relabels or moves a scan. Its picture, format and volunteer never change.
+- An upload or a move never removes or alters another scan.
 - Only a sound numbering is saved, and no copy or scan loses its edition or copy.
+
+**A move or a relabeling,** once its request has been read
+- The copy that was named has the scan, with the label that was asked for, and the same id, picture and uploader. If that's another copy, the old one no longer has it. No other copy gains it, and no other scan changes.
+- The reply that's about to be written as JSON has its `url` under that copy, and its `is_placed` by that copy's numbering.
 
 **Trust**
 - `PUT /roles` makes someone a librarian only if a head librarian is calling.
@@ -129,13 +143,14 @@ The proofs take the server library's word for its tables and for who is calling,
 **Only checked as a change is saved:** that no other change makes a librarian unless it's a head's, as a start with a new name is, and the limits of 30 copies and 20 publications in an edition and 10,000 scans in a copy.
 
 **Only tested:**
-- That a valid request is accepted, and saves the label or the removal that it asked for, on the scan that it named.
+- That a valid request is accepted, and saves the label, the move or the removal that it asked for, on the scan that it named. That a correction keeps what its request leaves out.
+- That a refused correction changes nothing, and that a moved scan is whole and in just one copy after a crash or a race.
 - Reading and writing labels and JSON, and that a route passes its id to the proved code and sends its answer.
 - That a `url` downloads the picture that was uploaded, under its `file_name`, and the rest of a file name, including that the names sort in order.
 - Choosing the newest of a copy's equally legible scans, and an edition's main copy.
 - That a publication equals the live reading of its moment, and keeps the same file names and pictures across a restart. That a change which it's in the way of gets 409 with its id, and that it's in the way of no other.
 - A page's HTML: that it has exactly its reading's sides in order, with their marks and pictures, and its titles, counts and links.
-- That no scan is listed twice, and the order of a list of scans.
+- That no scan is listed twice, and the order of a list of scans, in which a moved one keeps its age.
 - That a new password ends the old one and every earlier token, even across a restart, a crash, a race or a repeated request.
 - What a start does to the heads, and what's in the list of roles.
 - That the list of uploads names the right accounts, and that no other reply names an uploader.
@@ -143,6 +158,6 @@ The proofs take the server library's word for its tables and for who is calling,
 
 **Not tested:** how a browser lays out, loads and prints a page (src/pages.style.html).
 
-src/model.tests compares the whole of every reading, publication, rescan list, list of scans and list of uploads with a plain model, and every page's sides too, through HTTP, after each upload, relabeling, removal, renumbering, move, publication, withdrawal and power failure. It runs ten long histories every time, as well as generated ones.
+src/model.tests compares the whole of every reading, publication, rescan list, list of scans and list of uploads with a plain model, and every page's sides too, through HTTP, after each upload, relabeling, removal, renumbering, move of a scan or a copy, publication, withdrawal and power failure. It runs thirteen long histories every time, as well as generated ones.
 
-slow/fullest-edition.sh fills an edition to its limits through the built server, while several readers ask for every list, reading and page, and then publishes it 20 times. It takes a few minutes, so CI doesn't run it.
+slow/fullest-edition.sh fills an edition to its limits through the built server, while several readers ask for every list, reading and page, and then publishes it 20 times. It also moves 110,000 scans out of one copy. It takes about ten minutes, so CI doesn't run it.
