@@ -99,17 +99,19 @@ A **reading** has its `main_copy`, counts of `switches`, `substitutes`, `illegib
 
 ## What's proved
 
+Most of these proofs are about the code that works out a reply or a change. It's only tested that a route gives that code what the request asked for, and then saves or sends its answer. The rules under "Every route's changes", and those that protect a stored publication, go further: they're proved of whatever is saved.
+
 **The numbering**
 - The check of a numbering passes exactly when it's sound: it runs forward, what's recorded is within its range, no number or leaf is recorded twice, and no leaf is inserted between two numbers that are on one leaf.
 - In a sound numbering, each number that isn't skipped is on exactly one leaf, each recorded inserted or joined leaf is there, and no leaf comes twice. The leaves are in the order of their numbers, and inserted ones follow their number in their own order.
 - A scan's `is_placed` is false, and it's among its copy's `unplaced_scans`, exactly when its label matches no expected side.
 
-**A live reading,** from the stored rows to the reply that's about to be written as JSON
+**A live reading**
 - It has one entry for the front and then one for the back of each leaf, in order.
 - Each scan in it is a stored scan of that side, from a copy of the same edition. Its `url` has that scan's id and its `file_name`, and its `legibility` and `from_copy` are as they're stored.
 - A side is a gap only if no such scan is stored, and is illegible only if none is legible.
 - In a copy's reading, that copy is the main one, and gives way only to a more legible scan or where it has none.
-- No other choice of equally good scans switches copies less often.
+- No other reading that follows those rules switches copies less often.
 - A scan is marked as a substitute exactly when it isn't from the main copy, and its `file_name` then says so, with its copy's id.
 - The counts of switches, substitutes, illegible sides and gaps are those of the sides in the reply.
 
@@ -117,10 +119,13 @@ A **reading** has its `main_copy`, counts of `switches`, `substitutes`, `illegib
 - When it's assembled, it's a reading of the copy or the edition that was named, and its scans are chosen by the same rules as a live one's.
 - Only a librarian publishes or withdraws. No route alters a stored publication, removes, relabels or moves a scan that it uses, moves or deletes a copy that it names, or changes its edition's leaves.
 - So after any change, it still has exactly its edition's expected sides, and each of its scans is a stored scan of that side from one of that edition's copies.
-- The reply that's about to be written as JSON has the stored sides, marks and scans, with the copies' present names. Its `improvable` counts just the sides that are described above.
-- The marks that are chosen for a page's caption include "Substitute from" with the copy's name for each substitute and for no other side, and "Illegible" exactly where that applies. Writing them into the page is only tested.
+- Its `reading` has the sides, marks and scans that were stored, with the copies' present names.
+- Its `improvable` counts exactly the sides that are a gap where the edition now has a scan, or illegible where it now has a legible one.
 
-**A rescan list,** over the same stretch as a reading
+**A page**
+- Each substitute, and no other side, is given the mark "Substitute from" with its copy's name. Each illegible side, and no other, is given "Illegible". Writing those marks into the page is only tested.
+
+**A rescan list**
 - It has just the sides of which the copy has no legible scan, once each and in reading order.
 - A side is `missing` exactly when the copy has no scan of it, and urgent exactly when no copy of the edition has a legible one.
 
@@ -130,25 +135,29 @@ A **reading** has its `main_copy`, counts of `switches`, `substitutes`, `illegib
 - An upload or a move never removes or alters another scan.
 - Only a sound numbering is saved, and no copy or scan loses its edition or copy.
 
-**A move or a relabeling,** once its request has been read
-- The copy that was named has the scan, with the label that was asked for, and the same id, picture and uploader. If that's another copy, the old one no longer has it. No other copy gains it, and no other scan changes.
-- The reply that's about to be written as JSON has its `url` under that copy, and its `is_placed` by that copy's numbering.
+**A move or a relabeling that's accepted**
+- The scan ends up in its new copy with its new label, and with the same id, picture and uploader. A move leaves nothing in the old copy. No other copy gains the scan, and no other scan changes.
+- In the reply, its `url` is under the new copy, and its `is_placed` follows that copy's numbering.
 
 **Trust**
 - `PUT /roles` makes someone a librarian only if a head librarian is calling.
-- Only staff can ask for a copy's uploads. That staff means librarians and their head is only tested.
+- Only the server's staff can see a copy's list of uploads. It's only tested that the staff are just the librarians, including their head.
 
-The proofs take the server library's word for its tables and for who is calling, and people's word for their labels and for which blocks a copy came from. They're about calls that return, so they don't rule out a request that panics or runs out of time.
+The proofs trust the server library to keep the tables and the pictures' files, and to say who is calling. They trust people for which blocks a copy came from and for each scan's label, so "legible" means labeled legible. They don't rule out a request that panics or runs out of time.
 
-**Only checked as a change is saved:** that no other change makes a librarian unless it's a head's, as a start with a new name is, and the limits of 30 copies and 20 publications in an edition and 10,000 scans in a copy.
+**Only checked as a change is saved:**
+- That nothing else makes a librarian, except a head librarian or a start with a new name.
+- The limits of 30 copies and 20 publications in an edition, and 10,000 scans in a copy.
 
 **Only tested:**
-- That a valid request is accepted, and saves the label, the move or the removal that it asked for, on the scan that it named. That a correction keeps what its request leaves out.
+- That a valid request is accepted, and that a correction keeps what its request leaves out.
+- That an upload is saved with its label, and that a removal takes just the scan that it named.
 - That a refused correction changes nothing, and that a moved scan is whole and in just one copy after a crash or a race.
-- Reading and writing labels and JSON, and that a route passes its id to the proved code and sends its answer.
-- That a `url` downloads the picture that was uploaded, under its `file_name`, and the rest of a file name, including that the names sort in order.
+- Reading and writing labels and JSON.
+- That a `url` downloads the picture that was uploaded, even after a move, and saves it under its `file_name`.
+- The rest of a file name, including that the names sort in reading order.
 - Choosing the newest of a copy's equally legible scans, and an edition's main copy.
-- That a publication equals the live reading of its moment, and keeps the same file names and pictures across a restart. That a change which it's in the way of gets 409 with its id, and that it's in the way of no other.
+- That a publication equals the live reading of its moment, and keeps the same file names and pictures across a restart. That a change which would disturb it gets 409 with its id, and that it blocks no other change.
 - A page's HTML: that it has exactly its reading's sides in order, with their marks and pictures, and its titles, counts and links.
 - That no scan is listed twice, and the order of a list of scans, in which a moved one keeps its age.
 - That a new password ends the old one and every earlier token, even across a restart, a crash, a race or a repeated request.
