@@ -37,3 +37,20 @@ test "a numbering that contradicts itself is refused, and changes nothing" with 
     expect head.post("/editions", backward).text_at("error") == "bad_numbering"
   })
 }
+
+test "a plain number isn't an irregular leaf, and its refusal shows what to write" with scenarios {
+  with_server(() => {
+    head = log_in("head")
+    fields = `{"title":"a","blocks":"b","numbering":{"last_leaf":3,"irregular_leaves":["2"]}}`
+    refused = head.post("/editions", fields)
+    expect refused.status() == 400 and refused.text_at("error") == "bad_numbering"
+    expect refused.text_at("message").contains(`"2.1"`)
+    expect head.get("/editions").int_at("editions.size") == 0
+
+    path = "/editions/{head.post("/editions", fields.replace(`"2"`, `"2.1"`)).text_at("id")}"
+    corrected = head.patch(path, `{"numbering":{"irregular_leaves":["2.1","3"]}}`)
+    expect corrected.status() == 400 and corrected.text_at("error") == "bad_numbering"
+    expect corrected.text_at("message").contains(`"3.1"`)
+    expect head.get(path).json_at("leaves") == `["1","2","2.1","3"]`
+  })
+}
