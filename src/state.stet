@@ -245,6 +245,17 @@ pub State is saved_state.Stored {
     kept_is_consistent = tx.keeps_rule("no numbering contradicts itself", is_consistent)
     proved require kept_is_consistent
 
+    // A numbering has each inserted or joined leaf as a leaf of its own, but any other kind would
+    // be lost. A list that's older than this rule can stay until it's replaced.
+    no_leaf_is_lost = editions.all_new_values(
+      before.editions,
+      it => it.numbering.irregular_leaves,
+      recorded => recorded.all(leaf => leaf is :inserted(_, _) | :joined(_)),
+    )
+    kept_no_leaf_is_lost =
+      tx.keeps_rule("each irregular leaf is a leaf of its own", no_leaf_is_lost)
+    proved require kept_no_leaf_is_lost
+
     copies_have_editions = copies.all_new_values(
       before.copies,
       it => it.edition_id,

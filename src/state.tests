@@ -52,6 +52,21 @@ test "no numbering contradicts itself" {
   expect not is_allowed("ann", :librarian, state => state.editions.put("derge", backward))
 }
 
+test "each irregular leaf is a leaf of its own" {
+  doubled = Edition {
+    ..derge,
+    numbering: Numbering { last_leaf: 3, irregular_leaves: [:plain(2)] },
+  }
+
+  id = each("derge", "new")
+  expect not is_allowed("ann", :librarian, state => state.editions.put(id, doubled))
+
+  var older = State {}
+  older.editions.put(id, doubled)
+  longer = Edition { ..doubled, numbering: Numbering { ..doubled.numbering, last_leaf: 4 } }
+  expect is_allowed_in(older, "ann", :librarian, state => state.editions.put(id, longer))
+}
+
 test "every copy has an edition" {
   stray = Printing { ..temple, edition_id: "unknown" }
   expect not is_allowed("ann", :librarian, state => state.copies.put("temple", stray))
