@@ -11,7 +11,7 @@ None.
 5. A reading switches copies as seldom as possible.
 6. A side is on a copy's rescan list exactly when that copy has no legible scan of it, and is listed once and in reading order.
 7. A scan that was accepted is never lost or altered, unless its volunteer or a librarian removes it, moves it or corrects its label. No upload, change to the catalog or move of another scan does any of those.
-8. A numbering is refused exactly when it contradicts itself.
+8. A numbering is refused exactly when it contradicts itself, or is sent with a plain number among its irregular leaves.
 9. A scan is called unplaced exactly when its label matches no expected side.
 10. Nobody becomes a librarian except by a head librarian's appointment or a start with a new name.
 11. Once a password is changed, neither the old password nor an earlier token opens that account, even after a restart.
@@ -29,7 +29,8 @@ Rules 4 and 5 are about the moment that a reading is assembled. A publication ke
 - An illegible scan, marked as such, is better than a gap.
 - A leaf that's lost, or too damaged for any photograph, stays on its copy's rescan list.
 - Numbering belongs to the blocks, so all of an edition's copies share it. Every leaf has two sides, so a blank side is scanned like any other.
-- `"12-14"` bears 13 too. A second leaf that's numbered 12 is recorded as `"12.1"`: a plain `"12"` among the irregular leaves is accepted, and adds no leaf.
+- `"12-14"` bears 13 too.
+- An older edition may have a plain `"12"` among its irregular leaves, where it adds no leaf. It stays until a `PATCH` sends that list, which gets 400 if it repeats the plain number.
 - A scan of a leaf that bears several numbers may be labeled with any one of them.
 - A scan whose label matches no leaf is kept, with `is_placed` false. It's in no reading, and is listed under its copy's `unplaced_scans` until the label or the numbering is corrected.
 - Of one copy's equally legible scans of a side, the newest is used. A newer illegible scan never displaces a legible one. A scan's age is that of its upload, even after a move.

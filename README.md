@@ -91,7 +91,7 @@ A head who can still log in may instead change a leaked password with `POST /pas
 | `GET /publications/:id/page`, `/copies/:id/reading/page`, `/editions/:id/reading/page` | anyone | That reading as a web page, to read or print |
 | `GET /copies/:id/rescans` | anyone | The sides that are `missing` or `illegible`. One `is_urgent` if no copy has it legibly |
 
-A **numbering** runs from `first_leaf` (1 if it's left out) to `last_leaf`. In `irregular_leaves`, `"12.1"` is the first leaf inserted after 12, and `"12-13"` is one leaf that bears both numbers. `skipped_numbers` are on no leaf.
+A **numbering** runs from `first_leaf` (1 if it's left out) to `last_leaf`. In `irregular_leaves`, `"12.1"` is the first leaf inserted after 12, and `"12-13"` is one leaf that bears both numbers. A second leaf that's numbered 12 is `"12.1"` too, and a plain `"12"` there gets 400. `skipped_numbers` are on no leaf.
 
 A **reading** has its `main_copy`, counts of `switches`, `substitutes`, `illegible` sides and `gaps`, and its `sides` in order. Each side has a `leaf`, a `side` and a `source`, which is `main`, `substitute` or `gap`. Unless it's a gap, its `scan` has `from_copy`, `legibility`, a `url` to download and the `file_name` that a browser or `curl -OJ` saves it under. Those names sort in reading order, and identify substitutes.
 
@@ -134,6 +134,7 @@ Most of these proofs are about the code that works out a reply or a change. It's
 - Only its volunteer or a librarian removes, relabels or moves a scan. Its picture, format and volunteer never change.
 - An upload or a move never removes or alters another scan.
 - Only a sound numbering is saved, and no copy or scan loses its edition or copy.
+- No edition is given a new list of irregular leaves that has a plain number.
 
 **A move or a relabeling that's accepted**
 - The scan ends up in its new copy with its new label, and with the same id, picture and uploader. A move leaves nothing in the old copy. No other copy gains the scan, and no other scan changes.

@@ -52,6 +52,7 @@ fn show(_: Anyone, request: Request, id: Str) -> EditionView {
 fn create(caller: Librarian, request: Request, fields: EditionFields) -> Response {
   database.write(request, caller, (state, tx) => {
     access.check_role(tx, :librarian)
+    check_irregular_leaves(fields.numbering.irregular_leaves)
     edition = checked(fields)
     id = tx.new_id()
     state.editions.insert(id, edition)
@@ -68,7 +69,16 @@ fn correct(
   database.write(request, caller, (state, tx) => {
     access.check_role(tx, :librarian)
     Edition { title, blocks, numbering } = error.found(state.editions.get(id))
-    edition = checked(patch.applied_to(EditionFields { title, blocks, numbering }))
+    stored = EditionFields { title, blocks, numbering }
+    fields = patch.applied_to(stored)
+
+    // A stored list may be from when plain numbers were accepted. It passes only if it's left out.
+    irregular = fields.numbering.irregular_leaves
+    if irregular != numbering.irregular_leaves or sends_irregular_leaves(patch, stored) {
+      check_irregular_leaves(irregular)
+    }
+
+    edition = checked(fields)
     if edition.numbering.leaves() != numbering.leaves() { holds.check_edition_is_free(state, id) }
     state.editions.put(id, edition)
     http.json_of(200, view(id, edition))
@@ -92,6 +102,25 @@ fn delete(caller: Librarian, request: Request, id: Str) -> Response {
 fn view(id: Str, edition: Edition) -> EditionView {
   Edition { title, blocks, numbering } = edition
   EditionView { id, title, blocks, numbering, leaves: numbering.leaves() }
+}
+
+// A patch shows what it has only by being applied.
+fn sends_irregular_leaves(patch: http.Patch<EditionFields>, take stored: EditionFields) -> Bool {
+  stored.numbering.irregular_leaves = []
+  not patch.applied_to(stored).numbering.irregular_leaves.is_empty()
+}
+
+// A plain number would add no leaf, since that number has one already.
+fn check_irregular_leaves(leaves: [Leaf]) {
+  claim fails == any leaf in leaves { leaf is :plain(_) }
+
+  for leaf in leaves {
+    :plain(number) = leaf else continue
+    fail error.bad_request(
+      "{number} isn't irregular: record a second leaf with that number as \"{number}.1\"",
+      code: "bad_numbering",
+    )
+  }
 }
 
 fn checked(fields: EditionFields) -> Edition {
