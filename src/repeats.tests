@@ -1,6 +1,8 @@
 // A request that's repeated under its `idempotency-key` isn't done again.
-import server/scenarios { wait }
-import ./scenes { add_copy, add_edition, log_in, post_publication, post_scan, with_server }
+import server/scenarios { Reply, TestClient, day, kill, power_loss, send_sigterm, start, wait }
+import ./scenes {
+  add_copy, add_edition, log_in, move_scan, post_publication, post_scan, with_server,
+}
 
 test "a repeat on the next day neither publishes again nor displaces a rescan" with scenarios {
   with_server(() => {
@@ -18,5 +20,64 @@ test "a repeat on the next day neither publishes again nor displaces a rescan" w
     expect post_publication(publisher, "Winter retreat", "copy_id", temple).body == published.body
     expect head.get("/copies/{temple}/reading").text_at("sides.0.scan.url").starts_with(rescan)
     expect head.get("/editions/{derge}/publications").int_at("publications.size") == 1
+  })
+}
+
+// Makes each kind of change to the library under a key of its own, and returns the replies. Later
+// ones undo earlier ones, so any that's done again gets another reply or leaves something behind.
+fn send_batch(head: TestClient) -> List<(Int, Text)> {
+  var replies = List<Reply>()
+  keys = List.filled_by(12, i => head.with_header("idempotency-key", "key {i}"))
+  derge = add_edition(keys[0], "Derge", 1)
+  (temple, gift) = (add_copy(keys[1], derge, "Temple"), add_copy(keys[2], derge, "Gift"))
+  replies.push(post_scan(keys[3], temple, "1 front legible"))
+  scan_id = replies[0].text_at("id")
+  replies.push(post_publication(keys[4], "Winter retreat", "copy_id", temple))
+  replies.push(keys[5].delete("/publications/{replies[1].text_at("id")}"))
+  replies.push(move_scan(keys[6], "/copies/{temple}/scans/{scan_id}", gift))
+  replies.push(keys[7].delete("/copies/{gift}/scans/{scan_id}"))
+  replies.push(keys[8].patch("/copies/{gift}", `{"name":"Hermitage"}`))
+  replies.push(keys[9].patch("/editions/{derge}", `{"title":"Diamond Sutra"}`))
+  for at, id in [temple, gift] { replies.push(keys[10 + at].delete("/copies/{id}")) }
+  expect head.get("/editions").int_at("editions.size") == 1
+  expect head.get("/editions/{derge}/copies").int_at("copies.size") == 0
+  expect head.get("/editions/{derge}/publications").int_at("publications.size") == 0
+  replies.map(reply => (reply.status(), copy reply.body))
+}
+
+type Hours = Int where 0 <= it <= 240
+type Stop = sigterm | crash | outage
+
+// The server may be down for the pause.
+data Pause { hours: Hours, stop: Stop? }
+
+fn pass(time: Duration, stop: Stop?) {
+  match stop {
+    none => return wait(time, jumps: 10)
+    some(:sigterm) => send_sigterm()
+    some(:crash) => kill()
+    some(:outage) => power_loss()
+  }
+
+  wait(time, jumps: 1)
+  start([])
+}
+
+test "for 30 days, every repeat gets its first reply and changes nothing" (
+  pauses: [Pause; 2],
+  last_stop: Stop?,
+) with scenarios {
+  set_time_limit(120s)
+  with_server(() => {
+    deadline = Clock.now() + day * 30
+    first = send_batch(log_in("head"))
+    expect first.all(((status, _)) => status is 200 | 201 | 204)
+    for pause in pauses {
+      pass(1h * pause.hours, pause.stop)
+      expect send_batch(log_in("head")) == first
+    }
+
+    pass(deadline - 10s - Clock.now(), last_stop)
+    expect send_batch(log_in("head")) == first
   })
 }
