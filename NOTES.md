@@ -21,6 +21,7 @@ None.
 15. A page shows exactly its reading's sides, in order, and never a substitute without its copy's name.
 16. A moved scan is in exactly one copy, with the same picture and uploader, even after a crash.
 17. A correction of a scan that's refused changes nothing, neither its copy nor its label.
+18. For 30 days, a repeat under the same key never saves a second scan or publication.
 
 Rules 4 and 5 are about the moment that a reading is assembled. A publication keeps that moment's choices, and `improvable` counts the sides where rule 4 would now choose better.
 
@@ -47,7 +48,8 @@ Rules 4 and 5 are about the moment that a reading is assembled. A publication ke
 - A published edition's title and blocks can still be corrected, and its pages show the new ones. Its numbering can be reworded, so long as the leaves stay the same.
 - In `POST /publications`, a `copy_id` or an `edition_id` that's null counts as left out. In a `PATCH`, it gets 400.
 - Two publications may have the same title, and a title can't be changed.
-- A repeat of `POST /publications` under the same `idempotency-key` never publishes twice. If the first reply was over 1 MiB, the repeat gets 409 `already_done`, and the id is in the edition's list.
+- If the first reply to `POST /publications` was over 1 MiB, its repeat gets 409 `already_done`, and the id is in the edition's list.
+- A key that was used under a release that kept keys for one day still lasts only that day.
 - A page's pictures are the reading's own downloads, at full size, and a browser doesn't keep them between visits. One that has scripts turned off fetches them all at once.
 - On a page, a leaf that bears several numbers goes by its whole label, as in `#leaf-12-13-front`.
 - Any librarian can withdraw any publication, and it outlasts the dismissal of whoever published it.

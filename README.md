@@ -78,7 +78,7 @@ A head who can still log in may instead change a leaked password with `POST /pas
 | `POST /editions`, `PATCH` or `DELETE /editions/:id` | librarian | `title`, `blocks`, `numbering` |
 | `GET /editions/:id/copies`, `/copies/:id` | anyone | |
 | `POST /copies`, `PATCH` or `DELETE /copies/:id` | librarian | `edition_id`, `name` |
-| `POST /copies/:id/scans?leaf=&side=&legibility=` | volunteer | The body is a JPEG, PNG or WebP. `side` is `front` or `back`, and `legibility` is `legible` or `illegible`. An `idempotency-key` header makes a retry safe |
+| `POST /copies/:id/scans?leaf=&side=&legibility=` | volunteer | The body is a JPEG, PNG or WebP. `side` is `front` or `back`, and `legibility` is `legible` or `illegible`. An `idempotency-key` header makes a retry safe for 30 days |
 | `PATCH` or `DELETE /copies/:id/scans/:scan_id` | its volunteer, or a librarian | `leaf`, `side`, `legibility`, and `copy_id` to move it |
 | `GET /copies/:id/scans`, `/copies/:id/scans/:scan_id/image` | anyone | The copy's scans, or one's picture. `?file_name=` names the download |
 | `GET /copies/:id/uploads` | librarian | The copy's `scans`, each also with `uploaded_by`, the name of the account that sent it |
@@ -90,6 +90,8 @@ A head who can still log in may instead change a leaked password with `POST /pas
 | `DELETE /publications/:id` | librarian | Withdraws it |
 | `GET /publications/:id/page`, `/copies/:id/reading/page`, `/editions/:id/reading/page` | anyone | That reading as a web page, to read or print |
 | `GET /copies/:id/rescans` | anyone | The sides that are `missing` or `illegible`. One `is_urgent` if no copy has it legibly |
+
+A change to the library that's **repeated** by the same account under the same `idempotency-key` header gets its first reply, and isn't done again. That lasts for 30 days after the first request, across restarts, and then it may count as new. An account can have 3,100,000 keys at once, which is over 100,000 a day. Keys are kept in memory with their replies.
 
 A **numbering** runs from `first_leaf` (1 if it's left out) to `last_leaf`. In `irregular_leaves`, `"12.1"` is the first leaf inserted after 12, and `"12-13"` is one leaf that bears both numbers. A second leaf that's numbered 12 is `"12.1"` too, and a plain `"12"` there gets 400. `skipped_numbers` are on no leaf.
 
@@ -162,6 +164,7 @@ The proofs trust the server library to keep the tables and the pictures' files, 
 - A page's HTML: that it has exactly its reading's sides in order, with their marks and pictures, and its titles, counts and links.
 - That no scan is listed twice, and the order of a list of scans, in which a moved one keeps its age.
 - That a new password ends the old one and every earlier token, even across a restart, a crash, a race or a repeated request.
+- That for 30 days, a repeat under the same key gets its first reply and saves nothing.
 - What a start does to the heads, and what's in the list of roles.
 - That the list of uploads names the right accounts, and that no other reply names an uploader.
 - The rest of accounts and roles, surviving crashes and bad disks, and the other limits.

@@ -21,6 +21,9 @@ import ./scans
 import ./state { database }
 import ./uploads
 
+// For this long, a repeat under an `idempotency-key` gets its first reply.
+const days_to_keep_keys = 30
+
 fn add_routes(edit router: http.Router<Text>) {
   accounts.add_routes(edit router)
   editions.add_routes(edit router)
@@ -63,9 +66,18 @@ pub fn main() {
     max_files_per_owner: system.no_limit,
   }
 
+  // The library's limit on a caller's keys is meant for one day's, but counts all that are kept. So
+  // it grows with the days, and has one to spare for keys that have expired and aren't yet removed.
+  keys_per_day = saved_state.Options {}.max_idempotency_keys_per_caller
+  options = saved_state.Options {
+    files,
+    idempotency_key_ttl: 24h * days_to_keep_keys,
+    max_idempotency_keys_per_caller: keys_per_day * (days_to_keep_keys + 1),
+  }
+
   // Check the settings first, since opening the data may upgrade it, and that can't be undone.
   http_config.validate(host)
-  with saved_state.Store = database.open(saved_state.Options { files }) {
+  with saved_state.Store = database.open(options) {
     accounts.add_head_librarian()
     cores.each(config.core_count(port), _ => {
       http.serve(

@@ -1,7 +1,8 @@
 // A request that's repeated under its `idempotency-key` isn't done again.
 import server/scenarios { Reply, TestClient, day, kill, power_loss, send_sigterm, start, wait }
 import ./scenes {
-  add_copy, add_edition, log_in, move_scan, post_publication, post_scan, with_server,
+  add_copy, add_edition, appoint, log_in, move_scan, new_member, post_password, post_publication,
+  post_scan, with_server,
 }
 
 test "a repeat on the next day neither publishes again nor displaces a rescan" with scenarios {
@@ -79,5 +80,34 @@ test "for 30 days, every repeat gets its first reply and changes nothing" (
 
     pass(deadline - 10s - Clock.now(), last_stop)
     expect send_batch(log_in("head")) == first
+  })
+}
+
+test "a repeat isn't done again after a new password or a dismissal" with scenarios {
+  is_dismissed = each(false, true)
+  with_server(() => {
+    head = log_in("head")
+    derge = add_edition(head, "Derge", 1)
+    temple = add_copy(head, derge, "Temple")
+    _ = new_member(head, "bob", "librarian")
+    statuses = List.filled_by(2, _ => {
+      client = log_in("bob")
+      replies = [
+        post_scan(client.with_header("idempotency-key", "a"), temple, "1 front legible"),
+        post_publication(client.with_header("idempotency-key", "b"), "A class", "copy_id", temple),
+      ]
+      if is_dismissed {
+        for role in ["reader", "librarian"] { expect appoint(head, "bob", role).status() == 204 }
+      } else {
+        expect post_password(client, "bob password", "bob password").status() == 200
+      }
+
+      wait(day * 7, jumps: 10)
+      replies.map(reply => reply.status())
+    })
+
+    expect statuses == [[201, 201], [201, 201]]
+    expect head.get("/copies/{temple}/scans").int_at("scans.size") == 1
+    expect head.get("/editions/{derge}/publications").int_at("publications.size") == 1
   })
 }

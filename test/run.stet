@@ -106,10 +106,15 @@ fn read_everything(api: web.Client, edition_id: Str, copy_id: Str) {
   _ = tasks.map_index(4, _ => api.get_json<Uploads>("/copies/{copy_id}/uploads").scans.size)
 }
 
-// Moves a scan and labels it as a back, and returns the status.
+// Moves a scan under a key of its own and labels it as a back, and returns the status.
 fn move(api: web.Client, scan_id: Str, from: Str, to: Str) -> u16? {
   fields = json.object().put("copy_id", to).put("side", "back").finish()
-  request = web.Request { method: "PATCH", body: :bytes("application/json", copy fields.bytes) }
+  request = web.Request {
+    method: "PATCH",
+    headers: [("idempotency-key", "{scan_id}-{from}-{to}")],
+    body: :bytes("application/json", copy fields.bytes),
+  }
+
   api.send("/copies/{from}/scans/{scan_id}", request).status()
 }
 
@@ -132,7 +137,8 @@ fn move_at_the_limit(api: web.Client, full: Str, own: Str) {
 }
 
 // Every scan of eleven copies is sent to a twelfth, and moved from there. At the largest size,
-// that's more files than the server library would let one copy upload by default.
+// that's more than the server library would allow by default, of one copy's uploaded files and of
+// one caller's idempotency keys.
 fn move_many(api: web.Client, per_copy: Int) {
   edition = add_longest_edition(api)
   copies = add_copies(api, edition, 12)
