@@ -28,3 +28,19 @@ test "a side is listed until its copy has a legible scan of it" with scenarios {
     expect anonymous().get("/copies/unknown/rescans").status() == 404
   })
 }
+
+test "joining two leaves that were both scanned lists the scans that clash" with scenarios {
+  with_server(() => {
+    head = log_in("head")
+    derge = add_edition(head, "Derge", 3)
+    temple = add_copy(head, derge, "Temple")
+    labels = ["2 front legible", "3 front illegible", "2 back legible"]
+    uploads = labels.map(label => post_scan(head, temple, label))
+    joining = `{"numbering":{"irregular_leaves":["2-3"]}}`
+    expect head.patch("/editions/{derge}", joining).status() == 200
+
+    listed = anonymous().get("/copies/{temple}/rescans")
+    expect listed.json_at("clashing_scans") == "[{uploads[0].body},{uploads[1].body}]"
+    expect listed.json_at("unplaced_scans") == "[]"
+  })
+}
