@@ -80,14 +80,17 @@ fn Model.sides(self, blocks: Blocks) -> List<(Text, Face)> {
   sides
 }
 
-fn Label.is_of(self, leaf: Str, face: Face) -> Bool {
-  names = match leaf {
-    "9-10" => "9-10 9 10"
-    "10-12" => "10-12 10 11 12"
-    else => leaf
+// It's empty unless the leaf bears several.
+fn numbers_of(leaf: Str) -> List<Text> {
+  match leaf {
+    "9-10" => ["9", "10"]
+    "10-12" => ["10", "11", "12"]
+    else => []
   }
+}
 
-  @face == face and names.words().has(@mark.text)
+fn Label.is_of(self, leaf: Str, face: Face) -> Bool {
+  @face == face and (@mark.text == leaf or numbers_of(leaf).has(@mark.text))
 }
 
 fn Saved.is_legible(self) -> Bool { @photo.label.clarity is :legible }
@@ -177,7 +180,12 @@ data SentUpload {
 
 data SentUploads is Json { scans: List<SentUpload> }
 data SentRescan { leaf: Text, side: Face, reason: Text, is_urgent: Bool }
-data SentRescans is Json { rescans: List<SentRescan>, unplaced_scans: List<SentScan> }
+
+data SentRescans is Json {
+  rescans: List<SentRescan>,
+  unplaced_scans: List<SentScan>,
+  clashing_scans: List<SentScan> = [],
+}
 
 data SentPublication is Json {
   id: Text,
@@ -322,6 +330,15 @@ fn Model.sent_uploads(self, shelf: Shelf) -> List<SentUpload> {
   })
 }
 
+// Whether two of a copy's scans are of the same side, under different numbers of one leaf.
+fn Model.clash(self, blocks: Blocks, one: SentScan, other: SentScan) -> Bool {
+  one.side == other.side
+    and one.leaf != other.leaf
+    and @layouts[Int(blocks)].leaves.words().any(leaf => {
+      numbers_of(leaf).has(one.leaf) and numbers_of(leaf).has(other.leaf)
+    })
+}
+
 fn Model.sent_rescans(self, shelf: Shelf) -> SentRescans {
   blocks = @blocks[Int(shelf)]
   var rescans = List<SentRescan>()
@@ -334,7 +351,12 @@ fn Model.sent_rescans(self, shelf: Shelf) -> SentRescans {
     rescans.push(SentRescan { leaf, side: face, reason, is_urgent })
   }
 
-  SentRescans { rescans, unplaced_scans: @sent_scans(shelf).filter(it => not it.is_placed) }
+  listed = @sent_scans(shelf)
+  SentRescans {
+    rescans,
+    unplaced_scans: listed.filter(it => not it.is_placed),
+    clashing_scans: listed.filter(it => listed.any(other => @clash(blocks, it, other))),
+  }
 }
 
 fn Model.check_replies(self, head: TestClient) {
