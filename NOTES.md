@@ -22,6 +22,7 @@ None.
 16. A moved scan is in exactly one copy, with the same picture and uploader, even after a crash.
 17. A correction of a scan that's refused changes nothing, neither its copy nor its label.
 18. For 30 days, a repeat under the same key never saves a second scan or publication.
+19. A scan is listed as clashing exactly when it clashes.
 
 Rules 4 and 5 are about the moment that a reading is assembled. A publication keeps that moment's choices, and `improvable` counts the sides where rule 4 would now choose better.
 

@@ -89,11 +89,13 @@ A head who can still log in may instead change a leaked password with `POST /pas
 | `GET /editions/:id/publications` | anyone | The `id` and `title` of each of its `publications`, oldest first |
 | `DELETE /publications/:id` | librarian | Withdraws it |
 | `GET /publications/:id/page`, `/copies/:id/reading/page`, `/editions/:id/reading/page` | anyone | That reading as a web page, to read or print |
-| `GET /copies/:id/rescans` | anyone | The sides that are `missing` or `illegible`. One `is_urgent` if no copy has it legibly |
+| `GET /copies/:id/rescans` | anyone | The sides that are `missing` or `illegible`. One `is_urgent` if no copy has it legibly. Also the copy's `unplaced_scans` and `clashing_scans`, oldest first |
 
 A change to the library that's **repeated** by the same account under the same `idempotency-key` header gets its first reply, and isn't done again. That lasts for 30 days after the first request, across restarts, and then it may count as new. An account can have 3,100,000 keys at once, which is over 100,000 a day. Keys are kept in memory with their replies.
 
 A **numbering** runs from `first_leaf` (1 if it's left out) to `last_leaf`. In `irregular_leaves`, `"12.1"` is the first leaf inserted after 12, and `"12-13"` is one leaf that bears both numbers. A second leaf that's numbered 12 is `"12.1"` too, and a plain `"12"` there gets 400. `skipped_numbers` are on no leaf.
+
+A scan **clashes** when it's labeled with one number of a leaf that bears several, and its copy has a scan of the same side labeled with another of them, however legible either is. A reading uses only one of those, so look at a copy's `clashing_scans`. If they're of two leaves, correct the numbering. If they're of one, relabel them with its whole label, such as `"12-13"`, which never clashes.
 
 A **reading** has its `main_copy`, counts of `switches`, `substitutes`, `illegible` sides and `gaps`, and its `sides` in order. Each side has a `leaf`, a `side` and a `source`, which is `main`, `substitute` or `gap`. Unless it's a gap, its `scan` has `from_copy`, `legibility`, a `url` to download and the `file_name` that a browser or `curl -OJ` saves it under. Those names sort in reading order, and identify substitutes.
 
@@ -130,6 +132,7 @@ Most of these proofs are about the code that works out a reply or a change. It's
 **A rescan list**
 - It has just the sides of which the copy has no legible scan, once each and in reading order.
 - A side is `missing` exactly when the copy has no scan of it, and urgent exactly when no copy of the edition has a legible one.
+- Its `clashing_scans` has a scan exactly when that scan clashes, and describes it as it's stored.
 
 **Every route's changes,** which are also checked as they're saved
 - Only a librarian changes the catalog, and such a change never removes or alters a scan.

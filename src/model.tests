@@ -184,7 +184,7 @@ data SentRescan { leaf: Text, side: Face, reason: Text, is_urgent: Bool }
 data SentRescans is Json {
   rescans: List<SentRescan>,
   unplaced_scans: List<SentScan>,
-  clashing_scans: List<SentScan> = [],
+  clashing_scans: List<SentScan>,
 }
 
 data SentPublication is Json {

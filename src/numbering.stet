@@ -146,6 +146,46 @@ pub spec fn Numbering.expects(self, label: Place) -> Bool {
   any place in @places() { place.answers_to(label) }
 }
 
+// Whether these labels are of the same side, and are two different numbers of one leaf.
+pub spec fn Numbering.clash(self, one: Place, other: Place) -> Bool {
+  one.side == other.side
+    and one.leaf is :plain(_)
+    and other.leaf is :plain(_)
+    and one.leaf != other.leaf
+    and any leaf in @leaves() { leaf.answers_to(one.leaf) and leaf.answers_to(other.leaf) }
+}
+
+// Returns the labels that clash with another. It judges labels and not scans, since thousands of
+// scans may share one label, on a leaf of many numbers.
+pub fn Numbering.clashing(self, labels: Set<Place>) -> Set<Place> {
+  claim every label: Place {
+    result.has(label)
+      == (labels.has(label) and any other: Place { labels.has(other) and @clash(label, other) })
+  }
+
+  var found = Set<Place>()
+  for label in labels {
+    if @clashes_with_any(label, labels) { found.add(label) }
+  }
+
+  found
+}
+
+fn Numbering.clashes_with_any(self, label: Place, others: Set<Place>) -> Bool {
+  claim result == any other: Place { others.has(other) and @clash(label, other) }
+
+  :plain(own) = label.leaf else return false
+  prove every leaf in @leaves() {
+    if leaf is :joined(_) { @irregular_leaves.has(leaf) }
+  }
+
+  @irregular_leaves.any(leaf => {
+    leaf.bears(own) and leaf.labels().any(other => {
+      other is :plain(number) and number != own and others.has(Place { ..label, leaf: other })
+    })
+  })
+}
+
 // Returns the expected sides in reading order.
 pub fn Numbering.places(self) -> List<Place> {
   claim never panics

@@ -15,8 +15,13 @@ type Reason = missing | illegible
 // It's urgent if no copy has a legible scan, since readers are then without that side.
 data Rescan { leaf: Leaf, side: Side, reason: Reason, is_urgent: Bool }
 
-// A side that seems to be missing may be among the scans whose labels match no leaf.
-data RescanList is Json { rescans: List<Rescan>, unplaced_scans: List<ScanView> }
+// A side that seems to be missing may be among the scans whose labels match no leaf. Scans that
+// clash may be of two leaves that were joined by mistake, which only a person can tell.
+data RescanList is Json {
+  rescans: List<Rescan>,
+  unplaced_scans: List<ScanView>,
+  clashing_scans: List<ScanView>,
+}
 
 fn list(_: Anyone, request: Request, id: Str) -> RescanList {
   database.read(request, state => rescan_list(state, id))
@@ -59,12 +64,17 @@ fn rescan_list(state: State, id: Str) -> RescanList {
   }
 
   claim if succeeds { scans.are_the_unplaced(result.unplaced_scans, state, id) }
+  claim if succeeds { scans.are_the_clashing(result.clashing_scans, state, id) }
 
   printing = error.found(state.copies.get(id))
   places = state.edition_of(printing).numbering.places()
   found = state.candidates(printing.edition_id)
   prove every place in places { is_wanted(id, place, found) == lacks(state, id, place) }
-  RescanList { rescans: rescans_for(id, places, found), unplaced_scans: scans.unplaced(state, id) }
+  RescanList {
+    rescans: rescans_for(id, places, found),
+    unplaced_scans: scans.unplaced(state, id),
+    clashing_scans: scans.clashing(state, id),
+  }
 }
 
 // Whether the copy has no legible scan of this side.

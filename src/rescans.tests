@@ -24,7 +24,7 @@ test "a side is listed until its copy has a legible scan of it" with scenarios {
 
     _ = head.patch("/copies/{temple}/scans/{listed.text_at("unplaced_scans.0.id")}", `{"leaf":"2"}`)
     for label in ["1 back legible", "2 front legible"] { _ = post_scan(head, temple, label) }
-    expect anonymous().get(path).body == `{"rescans":[],"unplaced_scans":[]}`
+    expect anonymous().get(path).body == `{"rescans":[],"unplaced_scans":[],"clashing_scans":[]}`
     expect anonymous().get("/copies/unknown/rescans").status() == 404
   })
 }

@@ -111,6 +111,42 @@ pub fn unplaced(state: State, copy_id: Str) -> List<ScanView> {
   views_of(state, copy_id).filter(scan => not scan.is_placed)
 }
 
+// Whether these are just the copy's scans that clash with another of its own, each as it's stored.
+pub spec fn are_the_clashing(views: [ScanView], state: State, copy_id: Str) -> Bool {
+  if state.numbering_at(copy_id) is some(numbering) {
+    (every id: Text {
+      (any listed in views { listed.id == id })
+        == (state.scans.row((copy_id, id)) is some(scan) and any other_id: Text {
+          state.scans.row((copy_id, other_id)) is some(other)
+            and numbering.clash(scan.place, other.place)
+        })
+    })
+      and every listed in views {
+        state.scans.row((copy_id, listed.id)) is some(scan)
+          and listed.describes(copy_id, scan, numbering)
+      }
+  }
+}
+
+pub fn clashing(state: State, copy_id: Str) -> List<ScanView> {
+  claim succeeds == (state.copies.row(copy_id) is not none)
+  claim if succeeds { are_the_clashing(result, state, copy_id) }
+
+  numbering = numbering_of(state, copy_id)
+  labels = numbering.clashing(labels_in(state, copy_id))
+  views_of(state, copy_id).filter(scan => labels.has(Place { leaf: scan.leaf, side: scan.side }))
+}
+
+fn labels_in(state: State, copy_id: Str) -> Set<Place> {
+  claim every label: Place {
+    result.has(label) == any id: Text { state.scans.row((copy_id, id))?.place == some(label) }
+  }
+
+  rows = state.scans.all().under(copy_id).to_list()
+  prove every (key, scan) in rows { state.scans.row((copy_id, key.1)) == some(scan) }
+  Set.of(rows.map(((_, scan)) => scan.place))
+}
+
 fn list(_: Anyone, request: Request, id: Str) -> ScanList {
   database.read(request, state => ScanList { scans: views_of(state, id) })
 }
