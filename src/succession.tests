@@ -5,7 +5,8 @@ import server/scenarios { power_loss, start }
 import ./access { head_librarian_rank }
 import ./main as server
 import ./scenes {
-  appoint, log_in, new_member, post_login, roles, sign_up, start_with_head, with_server,
+  add_copy, add_edition, appoint, log_in, new_member, post_login, post_scan, roles, sign_up,
+  start_with_head, with_server,
 }
 import ./state { database }
 
@@ -87,5 +88,21 @@ test "data that has two heads keeps both until a start with a new name" with sce
 
     start_with_head("tashi", "tashi password")
     expect roles(pema) == "pema librarian, tashi head_librarian, yeshe librarian"
+  })
+}
+
+test "a replaced head can't remove a volunteer's scan" with scenarios {
+  with_server(() => {
+    head = log_in("head")
+    temple = add_copy(head, add_edition(head, "Derge", 1), "Temple")
+    image =
+      post_scan(new_member(head, "ann", "volunteer"), temple, "1 front legible").text_at("url")
+
+    start_with_head("tashi", "tashi password")
+    for thief in [head, log_in("head")] {
+      expect thief.delete(image.trim_suffix("/image")).status() == 403
+    }
+
+    expect head.get(image).status() == 200
   })
 }
