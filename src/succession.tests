@@ -1,8 +1,8 @@
 // What a start of the server does to the head librarian.
 import server/members
 import server/saved_state
-import server/scenarios { power_loss, start }
-import ./access { head_librarian_rank }
+import server/scenarios { TestClient, power_loss, start }
+import ./access { Role, head_librarian_rank }
 import ./main as server
 import ./scenes {
   add_copy, add_edition, appoint, log_in, new_member, post_login, post_scan, roles, sign_up,
@@ -105,4 +105,79 @@ test "a replaced head can't remove a volunteer's scan" with scenarios {
 
     expect head.get(image).status() == 200
   })
+}
+
+// ## Any history of starts and appointments
+
+type Person = head | ann | bob
+type Step = start_as(Person) | appoint(by: Person, whom: Person, role: Role)
+type Steps = List<Step> where it.size <= 8
+
+// `client` has the token from when the account was made.
+data Account { client: TestClient, role: Text }
+
+// Only those whose `role` allows it can upload, see the roles or get at the volunteer's scan.
+fn check_rights(accounts: Map<Text, Account>, copy_id: Str, scan_path: Str) {
+  listed = accounts.filter((_, it) => it.role != "reader").map((name, it) => "{name} {it.role}")
+  for name, account in accounts {
+    is_librarian = account.role.ends_with("librarian")
+    for client in [account.client, log_in(name)] {
+      if is_librarian {
+        expect roles(client) == (listed + ["zoe volunteer"]).sorted().join(", ")
+      }
+
+      expect client.patch(scan_path, `{"side":"back"}`).status()
+        == if is_librarian { 200 } else { 403 }
+      expect post_scan(client, copy_id, "1 front legible").status()
+        == if account.role == "reader" { 403 } else { 201 }
+    }
+  }
+}
+
+fn follow_steps(steps: [Step]) {
+  head = log_in("head")
+  temple = add_copy(head, add_edition(head, "Derge", 1), "Temple")
+  image = post_scan(new_member(head, "zoe", "volunteer"), temple, "1 front legible").text_at("url")
+  var accounts = Map<Text, Account>()
+  accounts["head"] = Account { client: head, role: "head_librarian" }
+  for step in steps {
+    match step {
+      :start_as(person) => {
+        start_with_head(person.name, "{person.name} password")
+        if not accounts.has(person.name) {
+          for _, edit account in accounts {
+            if account.role == "head_librarian" { account.role = "reader" }
+          }
+
+          accounts[person.name] = Account { client: log_in(person.name), role: "head_librarian" }
+        }
+      }
+      :appoint(by, whom, role) => {
+        client = accounts.get(by.name)?.client else continue
+        if not accounts.has(whom.name) {
+          accounts[whom.name] = Account { client: sign_up(whom.name), role: "reader" }
+        }
+
+        if appoint(client, whom.name, role.name).status() == 204 {
+          accounts[whom.name].role = role.name
+        }
+      }
+    }
+
+    check_rights(accounts, temple, image.trim_suffix("/image"))
+  }
+
+  expect head.get("/copies/{temple}/scans").text_at("scans.0.url") == image
+}
+
+test "after any starts, only the newest head and those who were appointed have rights" (
+  steps: Steps,
+) with scenarios {
+  set_time_limit(120s)
+  with_server(() => follow_steps(steps))
+}
+
+test "an earlier head who is appointed again keeps that role at the next start" with scenarios {
+  role = each(Role.all)
+  with_server(() => follow_steps([:start_as(:ann), :appoint(:ann, :head, role), :start_as(:bob)]))
 }
