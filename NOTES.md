@@ -56,7 +56,8 @@ Rules 4 and 5 are about the moment that a reading is assembled. A publication ke
 - Any librarian can withdraw any publication, and it outlasts the dismissal of whoever published it.
 - A librarian can change the role only of someone whom they outrank. A head librarian outranks other librarians, but not another head.
 - A librarian who isn't a head gets 403 for appointing a librarian, even if no account has that name. Dismissing someone doesn't dismiss those whom they appointed.
-- Data that already has two heads keeps both until a start with a new name, which makes each of them an ordinary librarian.
+- Data that already has two heads keeps both until a start with a new name, which makes each of them a reader.
+- A start with a new name demotes only those who are heads at that moment. An earlier head who has been appointed again keeps that role, and so does one whom an older release left as a librarian.
 - Names that differ only in case are the same account's, at a start too. The list of roles has each as it was typed at sign-up, so "Zoe" comes before "ann".
 - A wrong `old_password` gets 403, and a `new_password` that signing up would refuse gets 400.
 - A new password may be the same as the old one. Every earlier token ends, but that password still works, so it's no cure for a leak.

@@ -60,10 +60,10 @@ Start the server on the same data with a name that no account has:
     LIBRARIAN_NAME=tashi LIBRARIAN_PASSWORD='a new long password' tmp/main
 
 1. Log in as tashi, and see that `GET /roles` has tashi as the only `head_librarian`. If it doesn't, the name was taken or the password was refused, and nothing has changed, so start again with another.
-2. The earlier head is now an ordinary librarian, whose password and tokens still work and can still remove scans. Dismiss that account at once, by giving it the role `reader`.
-3. Dismiss anyone else in `GET /roles` whom you don't know, since a thief may have appointed them.
+2. Those whom an earlier head appointed keep their roles. Dismiss anyone in `GET /roles` whom you don't know, by giving them the role `reader`, since a thief may have appointed them.
+3. Every earlier head is now a reader, whose scans stay. You can appoint them again, but their password and tokens still sign in, so after a leak have them change it first with `POST /password`.
 
-A head who can still log in may instead change a leaked password with `POST /password`, and then do step 3. A start with a name that an account already has, or with none, changes no role and no password.
+A head who can still log in may instead change a leaked password with `POST /password`, and then do step 2. A start with a name that an account already has, or with none, changes no role and no password.
 
 ## Routes
 

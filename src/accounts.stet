@@ -21,8 +21,9 @@ pub fn add_routes(edit router: http.Router<Text>) {
   })
 }
 
-// Does nothing unless LIBRARIAN_NAME is a name that no account has. The earlier heads step down in
-// the change that adds the new one, so a crash can't leave the library with both, or with neither.
+// Does nothing unless LIBRARIAN_NAME is a name that no account has. The earlier heads become
+// readers, since a thief may have their passwords. That's in the change that adds the new one, so a
+// crash can't leave the library with both, or with neither.
 pub fn add_head_librarian() {
   members.add_admin_from_env_with(
     "LIBRARIAN_NAME",
@@ -34,7 +35,7 @@ pub fn add_head_librarian() {
       permission = members.allowed_by_app()
       for member in draft.tx.members.list().items {
         if member.role == head_librarian_rank and member.id != head.id {
-          members.set_role(edit draft.tx, member.id, Role.librarian.rank, permission, database)
+          members.set_role(edit draft.tx, member.id, Role.reader.rank, permission, database)
         }
       }
     },

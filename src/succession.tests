@@ -16,14 +16,13 @@ test "a start with a new name makes that account the only head" with scenarios {
     _ = (new_member(head, "ann", "volunteer"), new_member(head, "bob", "librarian"), sign_up("cat"))
     start_with_head("tashi", "tashi password")
     tashi = log_in("tashi")
-    expect roles(head) == "ann volunteer, bob librarian, head librarian, tashi head_librarian"
+    expect roles(tashi) == "ann volunteer, bob librarian, tashi head_librarian"
     expect appoint(head, "cat", "librarian").status() == 403
     expect appoint(head, "tashi", "reader").status() == 403
     expect appoint(tashi, "head", "reader").status() == 204
 
-    // A head who was dismissed doesn't come back as a librarian at the next succession.
     start_with_head("yeshe", "yeshe password")
-    expect roles(tashi) == "ann volunteer, bob librarian, tashi librarian, yeshe head_librarian"
+    expect roles(log_in("yeshe")) == "ann volunteer, bob librarian, yeshe head_librarian"
   })
 }
 
@@ -35,7 +34,7 @@ test "a start with a name that's taken, or with none, changes no role or passwor
     tashi = log_in("tashi")
 
     start_with_head(name, "another password")
-    expect roles(tashi) == "ann volunteer, head librarian, tashi head_librarian"
+    expect roles(tashi) == "ann volunteer, tashi head_librarian"
     if name != "" {
       expect post_login(name, "another password").status() == 401
       expect post_login(name, "{name.lower_ascii()} password").status() == 200
@@ -50,7 +49,7 @@ test "a new head who can't be added displaces nobody, and can try again" with sc
     expect roles(head) == "head head_librarian"
 
     start_with_head("tashi", "tashi password")
-    expect roles(head) == "head librarian, tashi head_librarian"
+    expect roles(log_in("tashi")) == "tashi head_librarian"
   })
 }
 
@@ -60,10 +59,14 @@ test "whatever fails during a start, there's just one head" with scenarios {
     simulate(() => start_with_head("tashi", "tashi password"))
     power_loss()
     start_with_head("head", "head password")
-    expect roles(head) is "head head_librarian" | "head librarian, tashi head_librarian"
+    if post_login("tashi", "tashi password").status() == 200 {
+      expect roles(log_in("tashi")) == "tashi head_librarian"
+    } else {
+      expect roles(head) == "head head_librarian"
+    }
 
     start_with_head("tashi", "tashi password")
-    expect roles(head) == "head librarian, tashi head_librarian"
+    expect roles(log_in("tashi")) == "tashi head_librarian"
   })
 }
 
@@ -87,23 +90,25 @@ test "data that has two heads keeps both until a start with a new name" with sce
     expect appoint(pema, "yeshe", "reader").status() == 403
 
     start_with_head("tashi", "tashi password")
-    expect roles(pema) == "pema librarian, tashi head_librarian, yeshe librarian"
+    expect roles(log_in("tashi")) == "tashi head_librarian"
   })
 }
 
-test "a replaced head can't remove a volunteer's scan" with scenarios {
+test "a replaced head can't remove a volunteer's scan, or their own" with scenarios {
   with_server(() => {
     head = log_in("head")
     temple = add_copy(head, add_edition(head, "Derge", 1), "Temple")
-    image =
-      post_scan(new_member(head, "ann", "volunteer"), temple, "1 front legible").text_at("url")
+    ann = new_member(head, "ann", "volunteer")
+    images = [ann, head].map(by => post_scan(by, temple, "1 front legible").text_at("url"))
 
     start_with_head("tashi", "tashi password")
     for thief in [head, log_in("head")] {
-      expect thief.delete(image.trim_suffix("/image")).status() == 403
+      for image in images {
+        expect thief.delete(image.trim_suffix("/image")).status() == 403
+      }
     }
 
-    expect head.get(image).status() == 200
+    for image in images { expect head.get(image).status() == 200 }
   })
 }
 

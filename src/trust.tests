@@ -88,7 +88,7 @@ fn Monastery.replace_head(self) {
   expect post_login("ann", "another password").status() == 401
 
   start_with_head("tashi", "tashi password")
-  expect roles(@bob) == "ann volunteer, bob librarian, pema librarian, tashi head_librarian"
+  expect roles(@bob) == "ann volunteer, bob librarian, tashi head_librarian"
   expect appoint(@pema, "cat", "librarian").status() == 403
   for name in ["bob", "tashi"] { expect appoint(@pema, name, "reader").status() == 403 }
   expect appoint(log_in("tashi"), "pema", "reader").status() == 204
