@@ -37,3 +37,14 @@ test "of two requests for an edition's last copy, one is refused" with scenarios
     expect statuses.sorted() == [201, 409]
   })
 }
+
+test "a copy needs a name that tells it from its edition's others" with scenarios {
+  with_server(() => {
+    head = log_in("head")
+    derge = add_edition(head, "Derge", 2)
+    expect post_copy(head, derge, "A").status() == 201
+    expect post_copy(head, derge, "A").status() == 409
+    expect post_copy(head, derge, " ").status() == 400
+    expect head.get("/editions/{derge}/copies").int_at("copies.size") == 1
+  })
+}
