@@ -1,4 +1,5 @@
 // The stored data, and the rules that every change to it follows.
+import unicode
 import server/attachments
 import server/saved_state { Tx }
 import server/store
@@ -15,6 +16,13 @@ pub data Edition { title: Name, blocks: Name, numbering: Numbering }
 
 // A copy: one stack of leaves that was printed from an edition's blocks.
 pub data Printing { edition_id: Text, name: Name }
+
+// Whether its name has a letter or a digit. Unicode calls a few invisible fillers letters too.
+pub fn Printing.is_named(self) -> Bool {
+  @name.chars.any(char => {
+    (unicode.is_letter(char) or unicode.is_digit(char)) and not unicode.is_default_ignorable(char)
+  })
+}
 
 pub data CopyIndexes { edition: store.Index<Text> }
 
@@ -111,6 +119,20 @@ pub fn State.copies_of(self, edition_id: Str) -> List<(Text, Printing)> {
 
 pub fn State.copy_count(self, edition_id: Str) -> Int {
   @copies.count_by(it => it.edition, edition_id)
+}
+
+// Whether another copy of the same edition has this one's name, ignoring spaces at either end.
+pub fn State.has_namesake(self, id: Str, printing: Printing) -> Bool {
+  claim result == any other_id: Text {
+    other_id != id
+      and @copies.row(other_id) is some(other)
+      and other.edition_id == printing.edition_id
+      and unicode.trim(other.name) == unicode.trim(printing.name)
+  }
+
+  @copies_of(printing.edition_id).any(((other_id, other)) => {
+    other_id != id and unicode.trim(other.name) == unicode.trim(printing.name)
+  })
 }
 
 pub fn State.edition_of(self, printing: Printing) -> Edition {
@@ -267,6 +289,17 @@ pub State is saved_state.Stored {
       )
     kept_copies_have_editions = tx.keeps_rule("every copy has an edition", copies_have_editions)
     proved require kept_copies_have_editions
+
+    // A page says where a substitute is from by name alone. A copy that's older than this rule can
+    // stay as it is.
+    names_are_clear = copies.all_changes(before.copies, (id, earlier, later) => {
+      printing = later else return true
+      earlier == later or (printing.is_named() and not after.has_namesake(id, printing))
+    })
+
+    kept_names_are_clear =
+      tx.keeps_rule("a copy's name tells it from its edition's others", names_are_clear)
+    proved require kept_names_are_clear
 
     scans_have_copies = scans.all_changes(
       before.scans,

@@ -44,7 +44,8 @@ fn is_allowed_in(before: State, member: Str, role: Role, make_edit: fn(edit Stat
 test "only a librarian changes the catalog" {
   role = each(Role.all)
   expect is_allowed("ann", role, state => state.editions.put("new", derge)) == (role == :librarian)
-  expect is_allowed("ann", role, state => state.copies.put("new", temple)) == (role == :librarian)
+  gift = Printing { ..temple, name: "Gift" }
+  expect is_allowed("ann", role, state => state.copies.put("new", gift)) == (role == :librarian)
 }
 
 test "no numbering contradicts itself" {
@@ -71,6 +72,18 @@ test "every copy has an edition" {
   stray = Printing { ..temple, edition_id: "unknown" }
   expect not is_allowed("ann", :librarian, state => state.copies.put("temple", stray))
   expect not is_allowed("ann", :librarian, state => state.editions.remove("derge"))
+}
+
+test "a copy's name tells it from its edition's others" {
+  (name, is_clear) = each((" ", false), ("Temple", false), (" Temple", false), ("temple", true))
+  var library = small_library()
+  library.editions.put("narthang", derge)
+  library.copies.put("gift", Printing { ..temple, name: "Gift" })
+  library.copies.put("foreign", Printing { edition_id: "narthang", name })
+  id = each("new", "gift", "foreign")
+  expect is_allowed_in(library, "ann", :librarian, state => {
+    state.copies.put(id, Printing { ..temple, name })
+  }) == is_clear
 }
 
 test "every scan has a copy" {
@@ -219,7 +232,7 @@ fn published_library() -> State {
   var state = small_library()
   state.editions.put("narthang", Edition { ..derge, blocks: "Narthang" })
   for id in ["gift", "spare"] { state.copies.put(id, temple) }
-  state.copies.put("foreign", Printing { ..temple, edition_id: "narthang" })
+  state.copies.put("foreign", Printing { edition_id: "narthang", name: "Foreign" })
   for key in [("temple", "1"), ("foreign", "0")] { state.scans.put(key, scan_by("ann")) }
   state.publications.put("retreat", retreat())
   state
