@@ -23,6 +23,7 @@ None.
 17. A correction of a scan that's refused changes nothing, neither its copy nor its label.
 18. For 30 days, a repeat under the same key never saves a second scan or publication.
 19. A scan is listed as clashing exactly when it clashes.
+20. No accepted change gives a copy a blank name, or one that another copy of its edition has.
 
 Rules 4 and 5 are about the moment that a reading is assembled. A publication keeps that moment's choices, and `improvable` counts the sides where rule 4 would now choose better.
 
@@ -40,6 +41,8 @@ Rules 4 and 5 are about the moment that a reading is assembled. A publication ke
 - Legibility comes before switches. Where every scan of a side is illegible, a copy's reading uses its own if it has one.
 - The main copy of an edition's reading is the one that supplies the most sides, or on a tie the one that comes first.
 - A librarian can move a copy to another edition, unless a publication relies on it, and its scans go with it.
+- A copy's name is stored as it was sent, with any spaces at its ends. A symbol such as "½" or "Ⅳ" isn't a letter or a digit, and nor is an invisible filler such as U+3164.
+- A move to an edition where the copy's name is taken gets the publication's 409, if one is in the way too. An older copy whose name is blank has to be renamed before it's moved, or in the same request.
 - A `PATCH` replaces a list whole, so it has to repeat the irregular leaves that are already recorded.
 - A copy can be deleted only once it has no scans, and an edition only once it has no copies. If a publication is in the way too, the 409 is about the publication.
 - Where several publications are in the way of a change, its 409 gives the oldest one's id. A change that's invalid anyway gets its 400 first.

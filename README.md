@@ -91,6 +91,8 @@ A head who can still log in may instead change a leaked password with `POST /pas
 | `GET /publications/:id/page`, `/copies/:id/reading/page`, `/editions/:id/reading/page` | anyone | That reading as a web page, to read or print |
 | `GET /copies/:id/rescans` | anyone | The sides that are `missing` or `illegible`. One `is_urgent` if no copy has it legibly. Also the copy's `unplaced_scans` and `clashing_scans`, oldest first |
 
+A **copy's name** needs a letter or a digit, in any script, or it gets 400. It gets 409 `name_taken` if another copy of that edition has it, ignoring spaces at either end. Both apply to recording, renaming and moving a copy. Names that only look alike aren't caught, nor those that differ only in case. A copy from before these rules keeps its name, and a `PATCH` that changes neither its name nor its edition is accepted.
+
 A change to the library that's **repeated** by the same account under the same `idempotency-key` header gets its first reply, and isn't done again. That lasts for 30 days after the first request, across restarts, and then it may count as new. An account can have 3,100,000 keys at once, which is over 100,000 a day. Keys are kept in memory with their replies.
 
 A **numbering** runs from `first_leaf` (1 if it's left out) to `last_leaf`. In `irregular_leaves`, `"12.1"` is the first leaf inserted after 12, and `"12-13"` is one leaf that bears both numbers. A second leaf that's numbered 12 is `"12.1"` too, and a plain `"12"` there gets 400. `skipped_numbers` are on no leaf.
@@ -140,6 +142,7 @@ Most of these proofs are about the code that works out a reply or a change. It's
 - An upload or a move never removes or alters another scan.
 - Only a sound numbering is saved, and no copy or scan loses its edition or copy.
 - No edition is given a new list of irregular leaves that has a plain number.
+- No copy is recorded, renamed or moved with a name that has no letter or digit, or that another copy of its edition has, ignoring spaces at either end. Which characters are letters, digits and spaces is only tested.
 
 **A move or a relabeling that's accepted**
 - The scan ends up in its new copy with its new label, and with the same id, picture and uploader. A move leaves nothing in the old copy. No other copy gains the scan, and no other scan changes.

@@ -42,6 +42,8 @@ fn create(caller: Librarian, request: Request, fields: CopyFields) -> Response {
     access.check_role(tx, :librarian)
     id = tx.new_id()
     printing = checked(state, fields)
+    check_is_named(printing)
+    check_name_is_free(state, id, printing)
     state.copies.insert(id, printing)
     Created(view(id, printing)).respond()
   })
@@ -57,7 +59,14 @@ fn correct(
     access.check_role(tx, :librarian)
     Printing { edition_id, name } = error.found(state.copies.get(id))
     printing = checked(state, patch.applied_to(CopyFields { edition_id, name }))
-    if printing.edition_id != edition_id { holds.check_copy_is_free(state, id) }
+
+    // A stored name may be from when any was accepted, so it's judged only if something changes.
+    if printing != Printing { edition_id, name } {
+      check_is_named(printing)
+      if printing.edition_id != edition_id { holds.check_copy_is_free(state, id) }
+      check_name_is_free(state, id, printing)
+    }
+
     state.copies.put(id, printing)
     http.json_of(200, view(id, printing))
   })
@@ -80,4 +89,14 @@ fn delete(caller: Librarian, request: Request, id: Str) -> Response {
 fn checked(state: State, fields: CopyFields) -> Printing {
   _ = error.check_field("edition_id", state.editions.get(fields.edition_id), "isn't an edition")
   Printing { edition_id: fields.edition_id, name: fields.name }
+}
+
+fn check_is_named(printing: Printing) {
+  if not printing.is_named() { fail error.bad_request("name must have a letter or a digit") }
+}
+
+fn check_name_is_free(state: State, id: Str, printing: Printing) {
+  if state.has_namesake(id, printing) {
+    fail error.conflict("another copy of this edition has that name", code: "name_taken")
+  }
 }

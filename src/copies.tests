@@ -1,6 +1,7 @@
+import json
 import tasks
 import server/scenarios { anonymous }
-import ./scenes { add_copy, add_edition, log_in, post_copy, with_server }
+import ./scenes { add_copy, add_edition, log_in, post_copy, publish_copy, with_server }
 
 test "a copy is listed under its edition, which a librarian can correct" with scenarios {
   with_server(() => {
@@ -33,7 +34,7 @@ test "of two requests for an edition's last copy, one is refused" with scenarios
     head = log_in("head")
     edition = add_edition(head, "Derge", 2)
     for i in 1..30 { _ = add_copy(head, edition, "Copy {i}") }
-    statuses = tasks.map_index(2, _ => post_copy(head, edition, "Last").status())
+    statuses = tasks.map_index(2, i => post_copy(head, edition, "Last {i}").status())
     expect statuses.sorted() == [201, 409]
   })
 }
@@ -46,5 +47,82 @@ test "a copy needs a name that tells it from its edition's others" with scenario
     expect post_copy(head, derge, "A").status() == 409
     expect post_copy(head, derge, " ").status() == 400
     expect head.get("/editions/{derge}/copies").int_at("copies.size") == 1
+  })
+}
+
+table Naming       | typed: Str             | status: Int {
+  space            | " "                    | 400
+  zero_width_space | "\u{200b}"             | 400
+  hangul_filler    | "\u{3164}"             | 400
+  dashes           | "--"                   | 400
+  tibetan_marks    | "༄༅།"                  | 400
+  taken            | "Temple"               | 409
+  padded           | " Temple "             | 409
+  widely_padded    | "\u{a0}Temple\u{3000}" | 409
+  unpadded         | "Shrine"               | 409
+  lower_case       | "temple"               | 200
+  tibetan          | "རི་ཁྲོད"                 | 200
+  digit            | "2"                    | 200
+  tibetan_digit    | "༢"                    | 200
+  marked           | " (a) "                | 200
+}
+
+test "a name is judged alike when a copy is recorded, renamed or moved" with scenarios {
+  with_server(() => {
+    head = log_in("head")
+    (derge, narthang) = (add_edition(head, "Derge", 1), add_edition(head, "Narthang", 1))
+    for name in ["Temple", " Shrine "] { _ = add_copy(head, derge, name) }
+    for naming in Naming.all {
+      added = post_copy(head, derge, naming.typed)
+      expect added.status() == if naming.status == 200 { 201 } else { naming.status }
+      if naming.status == 200 { _ = head.delete("/copies/{added.text_at("id")}") }
+
+      for edition in [derge, narthang] {
+        path = "/copies/{add_copy(head, edition, "Gift")}"
+        stored = head.get(path).body
+        fields = json.object().put("edition_id", derge).put("name", naming.typed)
+        expect head.patch(path, fields.finish()).status() == naming.status
+        if naming.status == 200 {
+          expect head.get(path).text_at("name") == naming.typed
+        } else {
+          expect head.get(path).body == stored
+        }
+
+        expect head.delete(path).status() == 204
+      }
+    }
+  })
+}
+
+test "a copy's own name isn't in its way, and a publication's refusal comes before a name's"
+    with scenarios {
+  with_server(() => {
+    head = log_in("head")
+    (derge, narthang) = (add_edition(head, "Derge", 1), add_edition(head, "Narthang", 1))
+    (temple, _) = (add_copy(head, derge, "Temple"), add_copy(head, narthang, "Temple"))
+    expect head.patch("/copies/{temple}", `{"name":"Temple "}`).status() == 200
+
+    move = json.object().put("edition_id", narthang).finish()
+    expect head.patch("/copies/{temple}", move).text_at("error") == "name_taken"
+    _ = publish_copy(head, temple)
+    expect head.patch("/copies/{temple}", move).text_at("error") == "published"
+  })
+}
+
+test "of those who race for a name, one gets it" with scenarios {
+  with_server(() => {
+    head = log_in("head")
+    (derge, narthang) = (add_edition(head, "Derge", 1), add_edition(head, "Narthang", 1))
+    paths = [derge, narthang].map(edition => "/copies/{add_copy(head, edition, "Gift")}")
+    fields = json.object().put("edition_id", derge).put("name", "Temple").finish()
+    (added, corrected) = simulate(
+      only: [],
+      () => tasks.all(
+        () => head.post("/copies", fields).status(),
+        () => tasks.map_index(2, i => head.patch(paths[i], fields).status()),
+      ),
+    )
+
+    expect ([added] + corrected).sorted() is [200 | 201, 409, 409]
   })
 }

@@ -90,13 +90,13 @@ test "titles and names appear as they were typed" with scenarios {
     head = log_in("head")
     edition = add_edition(head, typed, 1)
     _ = head.patch("/editions/{edition}", json.object().put("title", typed).finish())
-    (main, other) = (add_copy(head, edition, typed), add_copy(head, edition, typed))
+    (main, other) = (add_copy(head, edition, "{typed}1"), add_copy(head, edition, "{typed}2"))
     _ = post_scan(head, other, "1 front legible")
     id = post_publication(head, typed, "copy_id", main).text_at("id")
 
     shown = open_page("/publications/{id}/page")
-    expect shown.top[..3] == [typed, "Blocks: {typed}", "Main copy: {typed}"]
+    expect shown.top[..3] == [typed, "Blocks: {typed}", "Main copy: {typed}1"]
     expect shown.top.has("Published as {typed}")
-    expect shown.sides[0].words == "Leaf 1 front Substitute from {typed}"
+    expect shown.sides[0].words == "Leaf 1 front Substitute from {typed}2"
   })
 }

@@ -62,8 +62,9 @@ fn add_longest_edition(api: web.Client) -> Edition {
 }
 
 fn add_copies(api: web.Client, edition: Edition, count: Size) -> List<Text> {
-  List.filled_by(count, _ => {
-    fields = json.object().put("edition_id", edition.id).put("name", "ཀ".repeat(500))
+  List.filled_by(count, i => {
+    name = "ཀ".repeat(499 - i) + "ཁ".repeat(1 + i)
+    fields = json.object().put("edition_id", edition.id).put("name", name)
     api.post_json<Added>("/copies", fields.finish()).id
   })
 }
