@@ -23,7 +23,8 @@ data Reading is Json {
 }
 
 data Publication is Json { id: Text, improvable: Int, reading: json.RawJson }
-data Rescans is Json { rescans: List<Side> }
+data Publications is Json { publications: List<Added> }
+data Rescans is Json { rescans: List<Side>, clashing_scans: List<Side> }
 data Scans is Json { scans: List<Side> }
 data Upload { uploaded_by: Text }
 data Uploads is Json { scans: List<Upload> }
@@ -135,6 +136,20 @@ fn move_at_the_limit(api: web.Client, full: Str, own: Str) {
   check(move(api, own, full, full) == 200, "a scan couldn't stay in a full copy")
   check(move(api, own, full, other) == 200, "a scan couldn't leave a full copy")
   check(move(api, own, other, full) == 200, "a move couldn't fill a copy")
+}
+
+// Joins all of a full copy's numbered leaves into one, so that each of their scans clashes.
+fn join_every_leaf(api: web.Client, edition_id: Str, full: Str) {
+  fields = `{"numbering":{"irregular_leaves":["1-2000"]}}`
+  request = web.Request { method: "PATCH", body: :bytes("application/json", copy fields.bytes) }
+  _ = api.request("/editions/{edition_id}", request)
+  read_everything(api, edition_id, full)
+
+  began = Clock.monotonic()
+  clashing = api.get_json<Rescans>("/copies/{full}/rescans").clashing_scans
+  Console.print("a list of {clashing.size} clashing scans took {Clock.monotonic() - began}")
+  stored = api.get_json<Scans>("/copies/{full}/scans").scans
+  check(clashing == stored.filter(scan => not scan.leaf.contains(".")), "the wrong scans clash")
 }
 
 // Every scan of eleven copies is sent to a twelfth, and moved from there. At the largest size,
@@ -254,8 +269,13 @@ fn main() {
   read_publication(api, published)
   removal = api.send("/copies/{copies[0]}/scans/{last.id}", web.Request { method: "DELETE" })
   check(removal.status() == 409, "a published scan was removed")
-  _ = api.request("/publications/{published.id}", web.Request { method: "DELETE" })
+  for publication in api.get_json<Publications>(
+    "/editions/{edition.id}/publications"
+  ).publications {
+    _ = api.request("/publications/{publication.id}", web.Request { method: "DELETE" })
+  }
 
+  join_every_leaf(api, edition.id, copies[0])
   move_many(api, per_copy)
 
   // On Windows, :term is a kill.
