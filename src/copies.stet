@@ -92,7 +92,9 @@ fn checked(state: State, fields: CopyFields) -> Printing {
 }
 
 fn check_is_named(printing: Printing) {
-  if not printing.is_named() { fail error.bad_request("name must have a letter or a digit") }
+  if not printing.is_named() {
+    fail error.with_field(error.bad_request("must have a letter or a digit"), "name")
+  }
 }
 
 fn check_name_is_free(state: State, id: Str, printing: Printing) {

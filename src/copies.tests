@@ -45,7 +45,9 @@ test "a copy needs a name that tells it from its edition's others" with scenario
     derge = add_edition(head, "Derge", 2)
     expect post_copy(head, derge, "A").status() == 201
     expect post_copy(head, derge, "A").status() == 409
-    expect post_copy(head, derge, " ").status() == 400
+    blank = post_copy(head, derge, " ")
+    expect blank.status() == 400 and blank.text_at("field") == "name"
+    expect blank.text_at("message") == "name: must have a letter or a digit"
     expect head.get("/editions/{derge}/copies").int_at("copies.size") == 1
   })
 }
