@@ -1,7 +1,7 @@
 # Notes
 
 ## Open questions
-None.
+- Should idempotency keys be kept on disk? They're in memory with their replies, at about 500 bytes for an upload and up to 1 MiB for a publication. So a server that's close to its memory limit may refuse writes with 507 sooner than it would if keys lasted a day. Keeping them on disk would take the store's experimental disk tables, and an older release couldn't open the data afterward.
 
 ## Rules that must always hold
 1. Every expected side appears in a reading exactly once and in order, as a scan of that side or as a marked gap.

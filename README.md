@@ -170,6 +170,7 @@ The proofs trust the server library to keep the tables and the pictures' files, 
 - A page's HTML: that it has exactly its reading's sides in order, with their marks and pictures, and its titles, counts and links.
 - That no scan is listed twice, and the order of a list of scans, in which a moved one keeps its age.
 - That a new password ends the old one and every earlier token, even across a restart, a crash, a race or a repeated request.
+- That an older edition keeps a plain irregular leaf, and an older copy its blank or shared name, and which corrections of those are refused.
 - That for 30 days, a repeat under the same key gets its first reply and saves nothing.
 - What a start does to the heads, and what's in the list of roles.
 - That the list of uploads names the right accounts, and that no other reply names an uploader.

@@ -1,5 +1,7 @@
 # Reviews
 
+Settled since, as README.md now describes: the first review's questions 1 and 3, and the second review's bug and its questions 2 and 3. The rest are still open.
+
 ## 2027-01-07, at 8401862
 
 **No bug found.** All of this went through the built server:
