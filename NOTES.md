@@ -1,29 +1,21 @@
 # Notes
 
-## Open questions
-- Should idempotency keys be kept on disk? They're in memory with their replies, at about 500 bytes for an upload and up to 1 MiB for a publication. So a server that's close to its memory limit may refuse writes with 507 sooner than it would if keys lasted a day. Keeping them on disk would take the store's experimental disk tables, and an older release couldn't open the data afterward.
-
 ## Rules that must always hold
-1. Every expected side appears in a reading exactly once and in order, as a scan of that side or as a marked gap.
+1. A reading, and its page, has exactly the expected sides, once each and in order. Each is a scan of that side or a marked gap.
 2. A substitute comes only from a copy that was printed from the same blocks.
-3. A substitute is always identified, along with the copy that it's from.
+3. A substitute is always identified, along with the copy that it's from. A page gives that copy's name.
 4. An illegible scan is never chosen when a legible one is available, and there's no gap where there's a scan.
 5. A reading switches copies as seldom as possible.
-6. A side is on a copy's rescan list exactly when that copy has no legible scan of it, and is listed once and in reading order.
-7. A scan that was accepted is never lost or altered, unless its volunteer or a librarian removes it, moves it or corrects its label. No upload, change to the catalog or move of another scan does any of those.
-8. A numbering is refused exactly when it contradicts itself, or is sent with a plain number among its irregular leaves.
-9. A scan is called unplaced exactly when its label matches no expected side.
-10. Nobody becomes a librarian except by a head librarian's appointment or a start with a new name.
-11. Once a password is changed, neither the old password nor an earlier token opens that account, even after a restart.
-12. Only a librarian can learn who uploaded a scan.
-13. Until it's withdrawn, a publication gives the same sides, marks and pictures, whatever anyone does, and across restarts.
-14. A publication always has exactly its edition's expected sides, and its pictures are scans of those sides from that edition's copies.
-15. A page shows exactly its reading's sides, in order, and never a substitute without its copy's name.
-16. A moved scan is in exactly one copy, with the same picture and uploader, even after a crash.
-17. A correction of a scan that's refused changes nothing, neither its copy nor its label.
-18. For 30 days, a repeat under the same key never saves a second scan or publication.
-19. A scan is listed as clashing exactly when it clashes.
-20. No accepted change gives a copy a blank name, or one that another copy of its edition has.
+6. Until it's withdrawn, a publication gives the same sides, marks and pictures, whatever anyone does, and across restarts. Those are always exactly its edition's expected sides, and scans of them from that edition's copies.
+7. A numbering is refused exactly when it contradicts itself, or is sent with a plain number among its irregular leaves.
+8. No accepted change gives a copy a blank name, or one that another copy of its edition has.
+9. A scan that was accepted is never lost or altered, unless its volunteer or a librarian removes it, moves it or corrects its label. No upload, change to the catalog, move of another scan or refused correction does any of those. A moved scan is in exactly one copy, with the same picture and uploader, even after a crash.
+10. A side is on a copy's rescan list exactly when that copy has no legible scan of it, and is listed once and in reading order.
+11. A scan is called unplaced exactly when its label matches no expected side, and is listed as clashing exactly when it clashes.
+12. Nobody becomes a librarian except by a head librarian's appointment or a start with a new name.
+13. Once a password is changed, neither the old password nor an earlier token opens that account, even after a restart.
+14. Only a librarian can learn who uploaded a scan.
+15. For 30 days, a repeat under the same key never saves a second scan or publication.
 
 Rules 4 and 5 are about the moment that a reading is assembled. A publication keeps that moment's choices, and `improvable` counts the sides where rule 4 would now choose better.
 
@@ -47,7 +39,7 @@ Rules 4 and 5 are about the moment that a reading is assembled. A publication ke
 - A copy can be deleted only once it has no scans, and an edition only once it has no copies. If a publication is in the way too, the 409 is about the publication.
 - Where several publications are in the way of a change, its 409 gives the oldest one's id. A change that's invalid anyway gets its 400 first.
 - Any change to the label of a published scan is refused, even from `"12"` to `"12-13"` for the same leaf.
-- A published scan can't be moved, even within its edition, since that would break rule 13. It gets the publication's 409, even if the other copy is full too. Any other scan may be moved into or out of a published copy.
+- A published scan can't be moved, even within its edition, since that would break rule 6. It gets the publication's 409, even if the other copy is full too. Any other scan may be moved into or out of a published copy.
 - A moved scan's old address gets 404 for every request, including a repeat of the move, unless that has the same `idempotency-key`.
 - A published edition's title and blocks can still be corrected, and its pages show the new ones. Its numbering can be reworded, so long as the leaves stay the same.
 - In `POST /publications`, a `copy_id` or an `edition_id` that's null counts as left out. In a `PATCH`, it gets 400.

@@ -93,7 +93,7 @@ A head who can still log in may instead change a leaked password with `POST /pas
 
 A **copy's name** needs a letter or a digit, in any script, or it gets 400. It gets 409 `name_taken` if another copy of that edition has it, ignoring spaces at either end. Both apply to recording, renaming and moving a copy. Names that only look alike aren't caught, nor those that differ only in case. A copy from before these rules keeps its name, and a `PATCH` that changes neither its name nor its edition is accepted.
 
-A change to the library that's **repeated** by the same account under the same `idempotency-key` header gets its first reply, and isn't done again. That lasts for 30 days after the first request, across restarts, and then it may count as new. An account can have 3,100,000 keys at once, which is over 100,000 a day. Keys are kept in memory with their replies.
+A change to the library that's **repeated** by the same account under the same `idempotency-key` header gets its first reply, and isn't done again. That lasts for 30 days after the first request, across restarts, and then it may count as new. An account can have 3,100,000 keys at once, which is over 100,000 a day. Keys are kept in memory with their replies, at about 500 bytes for an upload and up to 1 MiB for a publication, so a server that's short of memory may refuse writes with 507.
 
 A **numbering** runs from `first_leaf` (1 if it's left out) to `last_leaf`. In `irregular_leaves`, `"12.1"` is the first leaf inserted after 12, and `"12-13"` is one leaf that bears both numbers. A second leaf that's numbered 12 is `"12.1"` too, and a plain `"12"` there gets 400. `skipped_numbers` are on no leaf.
 

@@ -187,7 +187,8 @@ fn State.candidates_in(self, id: Str) -> List<Candidate> {
   })
 }
 
-// Rule 14 in NOTES.md. Each scan also still has the label that it was published with.
+// The second half of rule 6 in NOTES.md. Each scan also still has the label that it was published
+// with.
 pub spec fn State.bears_out(self, publication: Publication) -> Bool {
   Publication { edition_id, reading, .. } = publication
   @editions.row(edition_id) is some(edition)
