@@ -1,13 +1,11 @@
 import server/scenarios { anonymous }
-import ./scenes { log_in, sign_up, with_server }
-
-const heart_sutra = `{"title":"ཤེས་རབ་སྙིང་པོ","blocks":"Derge","numbering":{"last_leaf":5}}`
+import ./scenes { add_edition, log_in, post_edition, sign_up, with_server }
 
 test "only a librarian adds an edition" with scenarios {
   with_server(() => {
-    expect anonymous().post("/editions", heart_sutra).status() == 401
-    expect sign_up("ann").post("/editions", heart_sutra).status() == 403
-    added = log_in("head").post("/editions", heart_sutra)
+    expect post_edition(anonymous(), "Derge", 5).status() == 401
+    expect post_edition(sign_up("ann"), "Derge", 5).status() == 403
+    added = post_edition(log_in("head"), "Derge", 5, title: "ཤེས་རབ་སྙིང་པོ")
     expect added.status() == 201 and added.text_at("title") == "ཤེས་རབ་སྙིང་པོ"
   })
 }
@@ -15,7 +13,7 @@ test "only a librarian adds an edition" with scenarios {
 test "a librarian records irregular numbering, and anyone sees the leaves in order" with scenarios {
   with_server(() => {
     head = log_in("head")
-    path = "/editions/{head.post("/editions", heart_sutra).text_at("id")}"
+    path = "/editions/{add_edition(head, "Derge", 5)}"
     irregular = `{"numbering":{"irregular_leaves":["4-5","1.1"],"skipped_numbers":[3]}}`
     expect head.patch(path, irregular).status() == 200
     expect anonymous().get(path).json_at("leaves") == `["1","1.1","2","4-5"]`
@@ -27,7 +25,7 @@ test "a librarian records irregular numbering, and anyone sees the leaves in ord
 test "a numbering that contradicts itself is refused, and changes nothing" with scenarios {
   with_server(() => {
     head = log_in("head")
-    path = "/editions/{head.post("/editions", heart_sutra).text_at("id")}"
+    path = "/editions/{add_edition(head, "Derge", 5)}"
     refused = head.patch(path, `{"numbering":{"irregular_leaves":["2-3","3-4"]}}`)
     expect refused.status() == 400 and refused.text_at("message") == "3 is recorded twice"
     expect head.patch(path, `{"numbering":{"irregular_leaves":["2a"]}}`).status() == 400
@@ -41,13 +39,12 @@ test "a numbering that contradicts itself is refused, and changes nothing" with 
 test "a plain number isn't an irregular leaf, and its refusal shows what to write" with scenarios {
   with_server(() => {
     head = log_in("head")
-    fields = `{"title":"a","blocks":"b","numbering":{"last_leaf":3,"irregular_leaves":["2"]}}`
-    refused = head.post("/editions", fields)
+    refused = post_edition(head, "Derge", 3, irregular: ["2"])
     expect refused.status() == 400 and refused.text_at("error") == "bad_numbering"
     expect refused.text_at("message").contains(`"2.1"`)
     expect head.get("/editions").int_at("editions.size") == 0
 
-    path = "/editions/{head.post("/editions", fields.replace(`"2"`, `"2.1"`)).text_at("id")}"
+    path = "/editions/{add_edition(head, "Derge", 3, irregular: ["2.1"])}"
     corrected = head.patch(path, `{"numbering":{"irregular_leaves":["2.1","3"]}}`)
     expect corrected.status() == 400 and corrected.text_at("error") == "bad_numbering"
     expect corrected.text_at("message").contains(`"3.1"`)

@@ -20,8 +20,7 @@ data Library {
 fn library_to_publish() -> Library {
   head = log_in("head")
   ann = new_member(head, "ann", "volunteer")
-  derge = add_edition(head, "Derge", 3)
-  _ = head.patch("/editions/{derge}", `{"numbering":{"irregular_leaves":["1-2"]}}`)
+  derge = add_edition(head, "Derge", 3, irregular: ["1-2"])
   [gift, temple, spare] = ["Gift", "Temple", "Spare"].map(name => add_copy(head, derge, name))
     else panic("there are three")
   Library {

@@ -16,6 +16,8 @@ fn set_up_customer(name: Str) -> Customer {
   password = "{name}-reader password"
   reader = newcomer.with_login(post_password(newcomer, password, password))
   edition = add_edition(head, name, 6)
+
+  // This is a correction, so that the search has one to replay.
   irregular = `{"numbering":{"irregular_leaves":["1.1","2-3"],"skipped_numbers":[4,5]}}`
   _ = head.patch("/editions/{edition}", irregular)
   _ = post_scan(volunteer, add_copy(head, edition, name), "1 front legible")

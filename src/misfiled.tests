@@ -129,11 +129,7 @@ test "scans that went to the wrong copy are moved" with scenarios {
     heart_sutra = add_edition(pema, "Derge", 2)
     temple = add_copy(pema, heart_sutra, "Temple")
     hermitage = add_copy(pema, heart_sutra, "Hermitage")
-    diamond_sutra = pema.post(
-      "/editions",
-      `{"title":"Diamond Sutra","blocks":"Derge","numbering":{"last_leaf":1}}`,
-    )
-    gift = add_copy(pema, diamond_sutra.text_at("id"), "Gift")
+    gift = add_copy(pema, add_edition(pema, "Derge", 1, title: "Diamond Sutra"), "Gift")
     var story = Story { pema, ann, bob, heart_sutra, temple, hermitage, gift }
     story.upload("A", ann, temple, "1 front")
     story.upload("B", ann, temple, "1 back")

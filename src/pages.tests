@@ -1,4 +1,3 @@
-import json
 import server/scenarios { anonymous }
 import ./scenes {
   add_copy, add_edition, log_in, picture, post_publication, post_scan, publish_copy, with_server,
@@ -8,8 +7,7 @@ import ./shown { open_page }
 test "a page has every side in order, with its marks and its picture" with scenarios {
   with_server(() => {
     head = log_in("head")
-    derge = add_edition(head, "Derge", 3)
-    _ = head.patch("/editions/{derge}", `{"numbering":{"irregular_leaves":["2-3","1.1"]}}`)
+    derge = add_edition(head, "Derge", 3, irregular: ["2-3", "1.1"])
     (temple, hermitage) = (add_copy(head, derge, "Temple"), add_copy(head, derge, "Hermitage"))
     scans = [
       (temple, "1 front legible"),
@@ -88,8 +86,7 @@ test "titles and names appear as they were typed" with scenarios {
   typed = each("<b>རི་ཁྲོད</b>", `"a" & 'b'  &amp;`, "</title><script>alert(1)</script>", "<!--")
   with_server(() => {
     head = log_in("head")
-    edition = add_edition(head, typed, 1)
-    _ = head.patch("/editions/{edition}", json.object().put("title", typed).finish())
+    edition = add_edition(head, typed, 1, title: typed)
     (main, other) = (add_copy(head, edition, "{typed}1"), add_copy(head, edition, "{typed}2"))
     _ = post_scan(head, other, "1 front legible")
     id = post_publication(head, typed, "copy_id", main).text_at("id")

@@ -35,8 +35,7 @@ test "a side is improvable if it's a gap with a scan, or illegible with a legibl
     with scenarios {
   with_server(() => {
     head = log_in("head")
-    derge = add_edition(head, "Derge", 3)
-    _ = head.patch("/editions/{derge}", `{"numbering":{"irregular_leaves":["2-3"]}}`)
+    derge = add_edition(head, "Derge", 3, irregular: ["2-3"])
     (temple, hermitage) = (add_copy(head, derge, "Temple"), add_copy(head, derge, "Hermitage"))
     foreign = add_copy(head, add_edition(head, "Narthang", 3), "Other blocks")
     _ = post_scan(head, hermitage, "1 front legible")

@@ -22,8 +22,7 @@ fn outline(reading: Reply) -> List<Text> {
 test "a reading fills damaged places from the same blocks, and marks what's left" with scenarios {
   with_server(() => {
     head = log_in("head")
-    derge = add_edition(head, "Derge", 2)
-    _ = head.patch("/editions/{derge}", `{"numbering":{"irregular_leaves":["1.1"]}}`)
+    derge = add_edition(head, "Derge", 2, irregular: ["1.1"])
     (temple, hermitage) = (add_copy(head, derge, "Temple"), add_copy(head, derge, "Hermitage"))
     other = add_copy(head, add_edition(head, "Narthang", 2), "Other blocks")
     scan_all(head, temple, "2 back illegible, 1 back illegible, 1.1 back legible, 1 front legible")

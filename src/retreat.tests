@@ -162,11 +162,7 @@ fn Retreat.withdraw(self) {
 }
 
 fn publish_longest_edition(pema: TestClient) {
-  inserted = List.filled_by(500, i => "{i * 4}.1")
-  numbering = json.object().put("last_leaf", 2000).put("irregular_leaves", inserted)
-  fields =
-    json.object().put("title", "Sutras").put("blocks", "Derge").object("numbering", numbering)
-  edition = pema.post("/editions", fields.finish()).text_at("id")
+  edition = add_edition(pema, "Derge", 2000, irregular: List.filled_by(500, i => "{i * 4}.1"))
   paths = List.filled_by(20, _ => {
     published = post_publication(pema, "All gaps", "edition_id", edition)
     expect published.status() == 201 and published.int_at("reading.gaps") == 5000

@@ -49,12 +49,28 @@ pub fn new_member(head: TestClient, name: Str, role: Str) -> TestClient {
   member
 }
 
-// Adds an edition with regular numbering, and returns its id.
-pub fn add_edition(librarian: TestClient, blocks: Str, leaves: Int) -> Text {
-  numbering = json.object().put("last_leaf", leaves)
-  fields =
-    json.object().put("title", "Heart Sutra").put("blocks", blocks).object("numbering", numbering)
-  librarian.post("/editions", fields.finish()).text_at("id")
+pub fn post_edition(
+  librarian: TestClient,
+  blocks: Str,
+  last_leaf: Int,
+  irregular: List<Text> = [],
+  title: Str = "Heart Sutra",
+) -> Reply {
+  var numbering = json.object().put("last_leaf", last_leaf)
+  if not irregular.is_empty() { numbering = numbering.put("irregular_leaves", irregular) }
+  fields = json.object().put("title", title).put("blocks", blocks).object("numbering", numbering)
+  librarian.post("/editions", fields.finish())
+}
+
+// Returns the new edition's id.
+pub fn add_edition(
+  librarian: TestClient,
+  blocks: Str,
+  last_leaf: Int,
+  irregular: List<Text> = [],
+  title: Str = "Heart Sutra",
+) -> Text {
+  post_edition(librarian, blocks, last_leaf, irregular, title).text_at("id")
 }
 
 pub fn post_copy(librarian: TestClient, edition: Str, name: Str) -> Reply {

@@ -4,8 +4,8 @@ import json
 import server/scenarios { Reply, TestClient, anonymous, day, start, wait }
 import ./main
 import ./scenes {
-  add_copy, appoint, log_in, new_member, picture, post_copy, post_publication, roles,
-  start_with_head,
+  add_copy, add_edition, appoint, log_in, new_member, picture, post_copy, post_edition,
+  post_publication, roles, start_with_head,
 }
 
 // `scans` has the id of each of Temple's scans, which are named from A on.
@@ -15,12 +15,6 @@ data Story {
   diamond_sutra: Text,
   temple: Text,
   scans: Map<Text, Text> = Map(),
-}
-
-fn post_edition(pema: TestClient, title: Str, irregular_leaves: List<Text>) -> Reply {
-  numbering = json.object().put("last_leaf", 3).put("irregular_leaves", irregular_leaves)
-  fields = json.object().put("title", title).put("blocks", "Derge").object("numbering", numbering)
-  pema.post("/editions", fields.finish())
 }
 
 fn Story.upload(
@@ -58,12 +52,12 @@ fn Story.is_read_at(self, at: Int, name: Str) -> Bool {
 
 // Returns the edition's id.
 fn record_second_leaf(pema: TestClient) -> Text {
-  refused = post_edition(pema, "Heart Sutra", ["2"])
+  refused = post_edition(pema, "Derge", 3, irregular: ["2"])
   expect refused.status() == 400 and refused.text_at("error") == "bad_numbering"
   expect refused.text_at("message").contains("2.1")
   expect pema.get("/editions").int_at("editions.size") == 0
 
-  added = post_edition(pema, "Heart Sutra", ["2.1"])
+  added = post_edition(pema, "Derge", 3, irregular: ["2.1"])
   expect added.status() == 201 and added.json_at("leaves") == `["1","2","2.1","3"]`
   path = "/editions/{added.text_at("id")}"
   corrected = pema.patch(path, `{"numbering":{"irregular_leaves":["2.1","3"]}}`)
@@ -155,7 +149,7 @@ test "five slips are noticed" with scenarios {
     pema = log_in("pema")
     (_, ann) = (new_member(pema, "bob", "librarian"), new_member(pema, "ann", "volunteer"))
     heart_sutra = record_second_leaf(pema)
-    diamond_sutra = post_edition(pema, "Diamond Sutra", []).text_at("id")
+    diamond_sutra = add_edition(pema, "Derge", 3, title: "Diamond Sutra")
     var story = Story { pema, ann, diamond_sutra, temple: add_copy(pema, diamond_sutra, "Temple") }
     story.join_scanned_leaves()
     story.settle_clashes()

@@ -3,8 +3,8 @@
 import server/scenarios { TestClient, anonymous, as_user, start }
 import ./main
 import ./scenes {
-  add_copy, add_edition, appoint, log_in, post_login, post_password, post_scan, roles, sign_up,
-  start_with_head,
+  add_copy, add_edition, appoint, log_in, post_edition, post_login, post_password, post_scan, roles,
+  sign_up, start_with_head,
 }
 
 data Monastery {
@@ -95,8 +95,7 @@ fn Monastery.replace_head(self) {
 
   start_with_head("pema", "pema password")
   expect roles(@bob) == "ann volunteer, bob librarian, tashi head_librarian"
-  edition = `{"title":"Heart Sutra","blocks":"Derge","numbering":{"last_leaf":1}}`
-  expect @pema.post("/editions", edition).status() == 403
+  expect post_edition(@pema, "Derge", 1).status() == 403
 }
 
 test "the monastery takes back its trust" with scenarios {
