@@ -1,7 +1,7 @@
 import tasks
 import server/scenarios { Reply, TestClient, anonymous, start }
 import ./scenes {
-  add_copy, add_edition, log_in, move_scan, new_member, post_publication, post_scan, publish_copy,
+  add_copy, add_edition, add_scan, log_in, move_scan, new_member, post_publication, publish_copy,
   with_server,
 }
 
@@ -30,7 +30,7 @@ fn library_to_publish() -> Library {
     gift,
     temple,
     spare,
-    scan: post_scan(ann, temple, "1 front legible").text_at("url").trim_suffix("/image"),
+    scan: add_scan(ann, temple, "1 front legible").path,
     move: "\{\"edition_id\":\"{add_edition(head, "Narthang", 3)}\"}",
   }
 }
@@ -104,11 +104,11 @@ test "a publication is in the way of nothing else" with scenarios {
     expect move_scan(ann, scan, "unknown").status() == 400
     expect head.patch("/copies/{spare}", move).status() == 200
     expect head.delete("/copies/{spare}").status() == 204
-    rescan = post_scan(ann, temple, "1 front legible").text_at("url").trim_suffix("/image")
+    rescan = add_scan(ann, temple, "1 front legible").path
     expect ann.patch(rescan, `{"side":"back"}`).status() == 200
       and ann.delete(rescan).status() == 204
 
-    stray = post_scan(ann, temple, "1 front legible").text_at("url").trim_suffix("/image")
+    stray = add_scan(ann, temple, "1 front legible").path
     expect move_scan(ann, stray, gift).status() == 200
 
     renamed = "\{\"edition_id\":\"{edition.trim_prefix("/editions/")}\",\"name\":\"Shrine\"}"

@@ -4,8 +4,8 @@ import server/access_test { Customer }
 import server/request_search
 import server/scenarios { anonymous }
 import ./scenes {
-  add_copy, add_edition, log_in, new_member, post_password, post_scan, post_publication, sign_up,
-  with_server,
+  add_copy, add_edition, add_scan, log_in, new_member, post_password, post_publication, post_scan,
+  sign_up, with_server,
 }
 
 fn set_up_customer(name: Str) -> Customer {
@@ -61,15 +61,15 @@ test "no read fails because what it's reading is being removed" with scenarios {
     head = log_in("head")
     derge = add_edition(head, "Derge", 2)
     temple = add_copy(head, derge, "Temple")
-    image = post_scan(head, temple, "1 front legible").text_at("url")
-    owners: List<Text> = [image.trim_suffix("/image"), "/copies/{temple}", "/editions/{derge}"]
+    scan = add_scan(head, temple, "1 front legible")
+    owners: List<Text> = [scan.path, "/copies/{temple}", "/editions/{derge}"]
     reads = ["", "/scans", "/reading", "/reading/page", "/rescans"].map(
       rest => "/copies/{temple}{rest}"
     )
       + ["", "/copies", "/reading", "/reading/page", "/publications"].map(
         rest => "/editions/{derge}{rest}"
       )
-      + [image]
+      + [scan.url]
     path = reads[each(0..11)]
     (statuses, removals) = simulate(
       only: [],

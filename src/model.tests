@@ -3,7 +3,8 @@ import json { Json }
 import random { Rng }
 import server/scenarios { Reply, TestClient, anonymous, power_loss, start }
 import ./scenes {
-  add_copy, add_edition, log_in, new_member, post_publication, saved_name, with_server,
+  add_copy, add_edition, add_scan, log_in, new_member, post_publication, saved_name, scan_path,
+  with_server,
 }
 import ./shown { ShownSide, open_page }
 
@@ -407,12 +408,10 @@ fn first_bytes(format: Format) -> List<u8> {
 
 fn Model.upload(edit self, volunteer: TestClient, photo: Photo) {
   Label { mark, face, clarity } = photo.label
-  query = "leaf={mark.text}&side={face.name}&legibility={clarity.name}"
-  path = "/copies/{@copy_ids[Int(photo.shelf)]}/scans?{query}"
   image = concat([first_bytes(photo.format), "taken after {@saved.last()?.id else "no other"}"])
-  added = volunteer.call_with_bytes("POST", path, image)
-  expect added.status() == 201
-  @saved.push(Saved { photo, id: added.text_at("id"), url: added.text_at("url"), image })
+  label = "{mark.text} {face.name} {clarity.name}"
+  added = add_scan(volunteer, @copy_ids[Int(photo.shelf)], label, image)
+  @saved.push(Saved { photo, id: added.id, url: added.url, image })
 }
 
 // Returns whether a change was made. It has to get `status`, unless a publication is in its way.
@@ -435,53 +434,55 @@ fn Label.fields(self) -> json.Writer {
   json.object().put("leaf", @mark.text).put("side", @face.name).put("legibility", @clarity.name)
 }
 
-// Gives a scan a new label, or removes it if there's none.
-fn Model.change_scan(edit self, people: [TestClient], by: Person, pick: u8, new_label: Label?) {
-  if @saved.is_empty() { return }
-  at = Int(pick) % @saved.size
-  scan = @saved[at]
-  path = scan.url.trim_suffix("/image")
-  is_allowed = by is :head or by == scan.photo.by
-  if new_label is some(label) {
-    reply = people[Int(by)].patch(path, label.fields().finish())
-    if not is_allowed {
-      expect reply.status() == 403
-    } else if @is_accepted(reply, 200, it => it.uses(scan) and label != scan.photo.label) {
-      @saved[at].photo.label = label
-    }
-  } else {
-    reply = people[Int(by)].delete(path)
-    if not is_allowed {
-      expect reply.status() == 403
-    } else if @is_accepted(reply, 204, it => it.uses(scan)) {
-      expect anonymous().get(@saved.remove(at).url).status() == 404
-    }
-  }
+// Returns the position in `saved` of the scan that `pick` chooses, or none if there's no scan.
+fn Model.picked(self, pick: u8) -> Int? {
+  if @saved.is_empty() { none } else { Int(pick) % @saved.size }
 }
 
-// The scan stays where it is in `saved`, since it keeps its age.
-fn Model.move_scan(
+fn Model.path_of(self, scan: Saved) -> Text { scan_path(@copy_ids[Int(scan.photo.shelf)], scan.id) }
+
+// Returns whether `by` has changed a scan into `wanted`, or removed it if that's none. Only its
+// volunteer or the head may.
+fn Model.is_change_accepted(self, reply: Reply, by: Person, scan: Saved, wanted: Photo?) -> Bool {
+  if by is not :head and by != scan.photo.by {
+    expect reply.status() == 403
+    return false
+  }
+
+  status = if wanted is none { 204 } else { 200 }
+  @is_accepted(reply, status, it => it.uses(scan) and wanted != some(scan.photo))
+}
+
+// Sends a new copy, a new label or both. The scan stays where it is in `saved`, since it keeps its
+// age.
+fn Model.correct_scan(
   edit self,
   people: [TestClient],
   by: Person,
   pick: u8,
-  shelf: Shelf,
+  new_shelf: Shelf?,
   new_label: Label?,
 ) {
-  if @saved.is_empty() { return }
-  at = Int(pick) % @saved.size
+  at = @picked(pick) else return
   scan = @saved[at]
-  copy_id = @copy_ids[Int(shelf)]
+  shelf = new_shelf else scan.photo.shelf
   photo = Photo { ..scan.photo, shelf, label: new_label else scan.photo.label }
-  fields = if new_label is some(label) { label.fields() } else { json.object() }
-  reply =
-    people[Int(by)].patch(scan.url.trim_suffix("/image"), fields.put("copy_id", copy_id).finish())
-  if by is not :head and by != scan.photo.by {
-    expect reply.status() == 403
-  } else if @is_accepted(reply, 200, it => it.uses(scan) and photo != scan.photo) {
+  copy_id = @copy_ids[Int(shelf)]
+  var fields = if new_label is some(label) { label.fields() } else { json.object() }
+  if new_shelf is not none { fields = fields.put("copy_id", copy_id) }
+  reply = people[Int(by)].patch(@path_of(scan), fields.finish())
+  if @is_change_accepted(reply, by, scan, photo) {
     @saved[at] = Saved { ..scan, photo, url: "/copies/{copy_id}/scans/{scan.id}/image" }
     expect @sent_scans(shelf).has(json.decode_strict<SentScan>(reply.body))
     expect anonymous().get(scan.url).status() == (if shelf == scan.photo.shelf { 200 } else { 404 })
+  }
+}
+
+fn Model.remove_scan(edit self, people: [TestClient], by: Person, pick: u8) {
+  at = @picked(pick) else return
+  reply = people[Int(by)].delete(@path_of(@saved[at]))
+  if @is_change_accepted(reply, by, @saved[at], none) {
+    expect anonymous().get(@saved.remove(at).url).status() == 404
   }
 }
 
@@ -511,9 +512,9 @@ fn Model.act(edit self, people: [TestClient], action: Action) {
   head = people[Int(Person.head)]
   match action {
     :upload(photos) => for photo in photos { @upload(people[Int(photo.by)], photo) }
-    :relabel(by, pick, label) => @change_scan(people, by, pick, label)
-    :move_scan(by, pick, shelf, label) => @move_scan(people, by, pick, shelf, label)
-    :delete(by, pick) => @change_scan(people, by, pick, none)
+    :relabel(by, pick, label) => @correct_scan(people, by, pick, none, label)
+    :move_scan(by, pick, shelf, label) => @correct_scan(people, by, pick, shelf, label)
+    :delete(by, pick) => @remove_scan(people, by, pick)
     :renumber(blocks, layout) => @renumber(head, blocks, layout)
     :move(shelf, blocks) => {
       moved = json.object().put("edition_id", @edition_ids[Int(blocks)])

@@ -1,10 +1,10 @@
 import server/scenarios { Reply, TestClient, anonymous }
-import ./scenes { add_copy, add_edition, log_in, picture, post_scan, saved_name, with_server }
+import ./scenes {
+  add_copy, add_edition, add_scan, log_in, picture, post_scan, saved_name, with_server,
+}
 
 fn scan_all(volunteer: TestClient, copy_id: Str, labels: Str) {
-  for label in labels.split(',') {
-    expect post_scan(volunteer, copy_id, label.trim()).status() == 201
-  }
+  for label in labels.split(',') { _ = add_scan(volunteer, copy_id, label.trim()) }
 }
 
 // Returns a line for each side, such as "1 back substitute Hermitage".

@@ -2,7 +2,7 @@
 import server/scenarios { Reply, TestClient, day, kill, power_loss, send_sigterm, start, wait }
 import ./scenes {
   add_copy, add_edition, appoint, log_in, move_scan, new_member, post_password, post_publication,
-  post_scan, with_server,
+  post_scan, scan_path, with_server,
 }
 
 test "a repeat on the next day neither publishes again nor displaces a rescan" with scenarios {
@@ -35,8 +35,8 @@ fn send_batch(head: TestClient) -> List<(Int, Text)> {
   scan_id = replies[0].text_at("id")
   replies.push(post_publication(keys[4], "Winter retreat", "copy_id", temple))
   replies.push(keys[5].delete("/publications/{replies[1].text_at("id")}"))
-  replies.push(move_scan(keys[6], "/copies/{temple}/scans/{scan_id}", gift))
-  replies.push(keys[7].delete("/copies/{gift}/scans/{scan_id}"))
+  replies.push(move_scan(keys[6], scan_path(temple, scan_id), gift))
+  replies.push(keys[7].delete(scan_path(gift, scan_id)))
   replies.push(keys[8].patch("/copies/{gift}", `{"name":"Hermitage"}`))
   replies.push(keys[9].patch("/editions/{derge}", `{"title":"Diamond Sutra"}`))
   for at, id in [temple, gift] { replies.push(keys[10 + at].delete("/copies/{id}")) }

@@ -1,5 +1,5 @@
 import server/scenarios { anonymous }
-import ./scenes { add_copy, add_edition, log_in, post_scan, with_server }
+import ./scenes { add_copy, add_edition, log_in, post_scan, scan_path, with_server }
 
 test "a side is listed until its copy has a legible scan of it" with scenarios {
   with_server(() => {
@@ -22,7 +22,7 @@ test "a side is listed until its copy has a legible scan of it" with scenarios {
       == `{"leaf":"2","side":"back","reason":"missing","is_urgent":true}`
     expect listed.int_at("unplaced_scans.size") == 1
 
-    _ = head.patch("/copies/{temple}/scans/{listed.text_at("unplaced_scans.0.id")}", `{"leaf":"2"}`)
+    _ = head.patch(scan_path(temple, listed.text_at("unplaced_scans.0.id")), `{"leaf":"2"}`)
     for label in ["1 back legible", "2 front legible"] { _ = post_scan(head, temple, label) }
     expect anonymous().get(path).body == `{"rescans":[],"unplaced_scans":[],"clashing_scans":[]}`
     expect anonymous().get("/copies/unknown/rescans").status() == 404

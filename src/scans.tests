@@ -2,8 +2,8 @@ import json
 import tasks
 import server/scenarios { TestClient, anonymous, power_loss, start, wait }
 import ./scenes {
-  add_copy, add_edition, appoint, log_in, move_scan, new_member, picture, post_scan, sign_up,
-  with_server,
+  add_copy, add_edition, add_scan, appoint, log_in, move_scan, new_member, picture, post_scan,
+  scan_path, sign_up, with_server,
 }
 
 test "a volunteer's scan survives a power failure, and anyone can download it" with scenarios {
@@ -106,7 +106,7 @@ test "only its volunteer or a librarian relabels or removes a scan" with scenari
     head = log_in("head")
     (ann, bo) = (new_member(head, "ann", "volunteer"), new_member(head, "bo", "volunteer"))
     temple = add_copy(head, add_edition(head, "Derge", 2), "Temple")
-    path = "/copies/{temple}/scans/{post_scan(ann, temple, "1 front legible").text_at("id")}"
+    path = add_scan(ann, temple, "1 front legible").path
     expect bo.patch(path, `{"leaf":"2"}`).status() == 403 and bo.delete(path).status() == 403
 
     expect ann.patch(path, `{"leaf":"2","side":"back"}`).text_at("legibility") == "legible"
@@ -127,19 +127,17 @@ test "a download that meets a removal gets the whole image or 404" with scenario
   with_server(() => {
     head = log_in("head")
     temple = add_copy(head, add_edition(head, "Derge", 2), "Temple")
-    url = post_scan(head, temple, "1 front legible").text_at("url")
+    scan = add_scan(head, temple, "1 front legible")
     (images, removed) = simulate(
       only: [],
       () => tasks.all(
-        () => tasks.map_index(30, _ => anonymous().get(url)),
-        () => head.delete(url.trim_suffix("/image")),
+        () => tasks.map_index(30, _ => anonymous().get(scan.url)),
+        () => head.delete(scan.path),
       ),
     )
 
     expect removed.status() == 204
-    for image in images {
-      expect image.status() == 404 or image.bytes() == picture("{temple} 1 front legible")
-    }
+    for image in images { expect image.status() == 404 or image.bytes() == scan.image }
   })
 }
 
@@ -170,12 +168,11 @@ test "whatever fails, two corrections at once keep the scan and each other" with
     head = log_in("head")
     ann = new_member(head, "ann", "volunteer")
     temple = add_copy(head, add_edition(head, "Derge", 2), "Temple")
-    url = post_scan(ann, temple, "1 front legible").text_at("url")
-    path = url.trim_suffix("/image")
+    scan = add_scan(ann, temple, "1 front legible")
     (moved, marked) = simulate(
       () => tasks.all(
-        () => ann.patch(path, `{"leaf":"2","side":"back"}`),
-        () => head.patch(path, `{"legibility":"illegible"}`),
+        () => ann.patch(scan.path, `{"leaf":"2","side":"back"}`),
+        () => head.patch(scan.path, `{"legibility":"illegible"}`),
       )
     )
 
@@ -184,7 +181,7 @@ test "whatever fails, two corrections at once keep the scan and each other" with
     expect place == "2 back" or (place == "1 front" and moved.end is not :status(200))
     expect saved.text_at("scans.0.legibility") == "illegible" or marked.end is not :status(200)
     expect saved.int_at("scans.size") == 1
-    expect head.get(url).bytes() == picture("{temple} 1 front legible")
+    expect head.get(scan.url).bytes() == scan.image
   })
 }
 
@@ -199,17 +196,10 @@ fn three_stacks() -> Stacks {
   [temple, gift, attic] = ["Temple", "Gift", "Attic"].map(
     name => add_copy(head, add_edition(head, name, 2), name)
   ) else panic("there are three")
-  Stacks {
-    head,
-    ann,
-    temple,
-    gift,
-    attic,
-    id: post_scan(ann, temple, "1 front legible").text_at("id"),
-  }
+  Stacks { head, ann, temple, gift, attic, id: add_scan(ann, temple, "1 front legible").id }
 }
 
-fn Stacks.path_in(self, copy_id: Str) -> Text { "/copies/{copy_id}/scans/{@id}" }
+fn Stacks.path_in(self, copy_id: Str) -> Text { scan_path(copy_id, @id) }
 
 // Returns the scan's copy and side. It fails unless just one copy has it, and it's still ann's
 // picture.

@@ -88,14 +88,38 @@ pub fn picture(contents: Str) -> List<u8> {
   bytes
 }
 
-// Takes a label such as "12 front legible". The picture has the copy's id and the label in it.
-pub fn post_scan(volunteer: TestClient, copy_id: Str, label: Str) -> Reply {
+// Takes a label such as "12 front legible". Unless it's given a picture, it sends one that has the
+// copy's id and the label in it.
+pub fn post_scan(
+  volunteer: TestClient,
+  copy_id: Str,
+  label: Str,
+  image: List<u8>? = none,
+) -> Reply {
   [leaf, side, legibility] = label.words().list() else panic("a label has three words")
   path = "/copies/{copy_id}/scans?leaf={leaf}&side={side}&legibility={legibility}"
-  volunteer.call_with_bytes("POST", path, picture("{copy_id} {label}"))
+  volunteer.call_with_bytes("POST", path, image else picture("{copy_id} {label}"))
 }
 
-// `path` is a scan's address, without "/image".
+// The address at which a scan is corrected or removed.
+pub fn scan_path(copy_id: Str, id: Str) -> Text { "/copies/{copy_id}/scans/{id}" }
+
+// A scan as it was accepted. `url` downloads it, and `image` is the picture that was sent.
+pub data Uploaded { id: Text, path: Text, url: Text, image: List<u8> }
+
+pub fn add_scan(
+  volunteer: TestClient,
+  copy_id: Str,
+  label: Str,
+  image: List<u8>? = none,
+) -> Uploaded {
+  sent = image else picture("{copy_id} {label}")
+  added = post_scan(volunteer, copy_id, label, sent)
+  expect added.status() == 201
+  id = added.text_at("id")
+  Uploaded { id, path: scan_path(copy_id, id), url: added.text_at("url"), image: sent }
+}
+
 pub fn move_scan(by: TestClient, path: Str, copy_id: Str) -> Reply {
   by.patch(path, json.object().put("copy_id", copy_id).finish())
 }

@@ -5,8 +5,8 @@ import server/scenarios { TestClient, power_loss, start }
 import ./access { Role, head_librarian_rank }
 import ./main as server
 import ./scenes {
-  add_copy, add_edition, appoint, log_in, new_member, post_login, post_scan, roles, sign_up,
-  start_with_head, with_server,
+  add_copy, add_edition, add_scan, appoint, log_in, new_member, post_login, post_scan, roles,
+  sign_up, start_with_head, with_server,
 }
 import ./state { database }
 
@@ -99,16 +99,14 @@ test "a replaced head can't remove a volunteer's scan, or their own" with scenar
     head = log_in("head")
     temple = add_copy(head, add_edition(head, "Derge", 1), "Temple")
     ann = new_member(head, "ann", "volunteer")
-    images = [ann, head].map(by => post_scan(by, temple, "1 front legible").text_at("url"))
+    scans = [ann, head].map(by => add_scan(by, temple, "1 front legible"))
 
     start_with_head("tashi", "tashi password")
     for thief in [head, log_in("head")] {
-      for image in images {
-        expect thief.delete(image.trim_suffix("/image")).status() == 403
-      }
+      for scan in scans { expect thief.delete(scan.path).status() == 403 }
     }
 
-    for image in images { expect head.get(image).status() == 200 }
+    for scan in scans { expect head.get(scan.url).status() == 200 }
   })
 }
 
@@ -142,7 +140,7 @@ fn check_rights(accounts: Map<Text, Account>, copy_id: Str, scan_path: Str) {
 fn follow_steps(steps: [Step]) {
   head = log_in("head")
   temple = add_copy(head, add_edition(head, "Derge", 1), "Temple")
-  image = post_scan(new_member(head, "zoe", "volunteer"), temple, "1 front legible").text_at("url")
+  scan = add_scan(new_member(head, "zoe", "volunteer"), temple, "1 front legible")
   var accounts = Map<Text, Account>()
   accounts["head"] = Account { client: head, role: "head_librarian" }
   for step in steps {
@@ -169,10 +167,10 @@ fn follow_steps(steps: [Step]) {
       }
     }
 
-    check_rights(accounts, temple, image.trim_suffix("/image"))
+    check_rights(accounts, temple, scan.path)
   }
 
-  expect head.get("/copies/{temple}/scans").text_at("scans.0.url") == image
+  expect head.get("/copies/{temple}/scans").text_at("scans.0.url") == scan.url
 }
 
 test "after any starts, only the newest head and those who were appointed have rights" (

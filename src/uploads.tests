@@ -1,7 +1,8 @@
 import tasks
 import server/scenarios { anonymous, as_user }
 import ./scenes {
-  add_copy, add_edition, appoint, log_in, new_member, post_login, post_scan, sign_up, with_server,
+  add_copy, add_edition, add_scan, appoint, log_in, new_member, post_login, post_scan, scan_path,
+  with_server,
 }
 
 test "a librarian sees who sent each scan, even after a relabeling or a dismissal" with scenarios {
@@ -12,9 +13,9 @@ test "a librarian sees who sent each scan, even after a relabeling or a dismissa
     path = "/copies/{temple}/uploads"
     expect bob.get(path).body == `{"scans":[]}`
 
-    url = post_scan(ann, temple, "1 front legible").text_at("url")
+    scan = add_scan(ann, temple, "1 front legible")
     _ = post_scan(head, temple, "1 back legible")
-    expect bob.patch(url.trim_suffix("/image"), `{"leaf":"2"}`).status() == 200
+    expect bob.patch(scan.path, `{"leaf":"2"}`).status() == 200
     expect ann.get(path).status() == 403
     expect appoint(bob, "ann", "reader").status() == 204
 
@@ -40,7 +41,7 @@ test "no other reply has an uploader's name or id" with scenarios {
     var replies = ["1 front legible", "1 back illegible", "9 front legible"].map(
       label => post_scan(dolma, temple, label)
     )
-    image = replies[0].text_at("url")
+    (image, scan) = (replies[0].text_at("url"), scan_path(temple, replies[0].text_at("id")))
 
     reads = ["", "/scans", "/reading", "/rescans"].map(rest => "/copies/{temple}{rest}")
       + ["", "/copies", "/reading"].map(rest => "/editions/{derge}{rest}")
@@ -51,10 +52,10 @@ test "no other reply has an uploader's name or id" with scenarios {
         expect replies.last()?.status() == 200
       }
 
-      replies.push(caller.patch(image.trim_suffix("/image"), `{"leaf":"2"}`))
+      replies.push(caller.patch(scan, `{"leaf":"2"}`))
     }
 
-    replies.push(other.delete(image.trim_suffix("/image")))
+    replies.push(other.delete(scan))
     replies.push(other.get("/copies/{temple}/uploads"))
     for reply in replies {
       expect not reply.contains("dolma") and not reply.contains(account_id)
