@@ -3,7 +3,9 @@
 import json
 import server/scenarios { Reply, TestClient, anonymous, start }
 import ./main
-import ./scenes { add_copy, add_edition, log_in, move_scan, new_member, picture, post_scan }
+import ./scenes {
+  add_copy, add_edition, columns, log_in, move_scan, new_member, picture, post_scan,
+}
 
 data Upload { id: Text, image: List<u8> }
 
@@ -28,25 +30,16 @@ fn Story.scan(self, name: Str) -> Upload { @scans.get(name) else panic("it was u
 
 fn Story.path(self, copy_id: Str, name: Str) -> Text { "/copies/{copy_id}/scans/{@scan(name).id}" }
 
-// Returns some fields of each item of a list in a reply, as in "1 front, 1 back".
-fn columns(reply: Reply, list: Str, fields: [Str]) -> Text {
-  items = List.filled_by(reply.int_at("{list}.size"), at => {
-    fields.map(field => reply.json_at("{list}.{at}.{field}").replace("\"", "")).join(" ")
-  })
-
-  items.join(", ")
-}
-
 // The copy has to list just these scans, in order, and each has to download its own picture.
 fn Story.check_list(self, copy_id: Str, names: [Str]) {
   listed = anonymous().get("/copies/{copy_id}/scans")
-  expect columns(listed, "scans", ["id"]) == names.map(name => @scan(name).id).join(", ")
+  expect columns(listed, "scans", ["id"]) == names.map(name => @scan(name).id)
   for at, name in names {
     expect anonymous().get(listed.text_at("scans.{at}.url")).bytes() == @scan(name).image
   }
 }
 
-fn Story.uploaders(self, copy_id: Str) -> Text {
+fn Story.uploaders(self, copy_id: Str) -> List<Text> {
   columns(@pema.get("/copies/{copy_id}/uploads"), "scans", ["uploaded_by"])
 }
 
@@ -63,21 +56,21 @@ fn Story.move_own_scan(self) {
   expect anonymous().get("{@path(@temple, "B")}/image").status() == 404
   @check_list(@temple, ["A", "C"])
   @check_list(@hermitage, ["B", "D"])
-  expect @uploaders(@hermitage) == "ann, bob"
+  expect @uploaders(@hermitage) == ["ann", "bob"]
 }
 
 fn Story.read_both_copies(self) {
   reading = anonymous().get("/copies/{@temple}/reading")
-  expect columns(reading, "sides", ["source"]) == "main, substitute, main, gap"
+  expect columns(reading, "sides", ["source"]) == ["main", "substitute", "main", "gap"]
   expect reading.int_at("switches") == 2
   expect reading.text_at("sides.1.scan.from_copy.name") == "Hermitage"
   expect anonymous().get(reading.text_at("sides.1.scan.url")).bytes() == @scan("B").image
 
   rescans = anonymous().get("/copies/{@temple}/rescans")
   expect columns(rescans, "rescans", ["leaf", "side", "reason", "is_urgent"])
-    == "1 back missing false, 2 back missing true"
+    == ["1 back missing false", "2 back missing true"]
   expect columns(anonymous().get("/copies/{@hermitage}/rescans"), "rescans", ["leaf", "side"])
-    == "2 front, 2 back"
+    == ["2 front", "2 back"]
 }
 
 fn Story.move_nothing(self) {
@@ -96,7 +89,7 @@ fn Story.move_nothing(self) {
 fn Story.move_as_librarian(self) {
   expect move_scan(@pema, @path(@temple, "A"), @hermitage).status() == 200
   @check_list(@hermitage, ["A", "B", "D"])
-  expect @uploaders(@hermitage) == "ann, ann, bob"
+  expect @uploaders(@hermitage) == ["ann", "ann", "bob"]
   first = anonymous().get("/copies/{@hermitage}/reading").text_at("sides.0.scan.url")
   expect anonymous().get(first).bytes() == @scan("D").image
 }
@@ -106,7 +99,7 @@ fn Story.move_between_editions(self) {
   expect label_of(stray) == "2 front legible unplaced"
   expect anonymous().get("/copies/{@gift}/rescans").json_at("unplaced_scans") == "[{stray.body}]"
   expect columns(anonymous().get("/editions/{@heart_sutra}/reading"), "sides", ["source"])
-    == "main, main, gap, gap"
+    == ["main", "main", "gap", "gap"]
 
   fields = json.object().put("copy_id", @hermitage).put("side", "back")
   expect label_of(@ann.patch(@path(@gift, "C"), fields.finish())) == "2 back legible placed"

@@ -6,7 +6,7 @@ import server/scenarios { anonymous, start }
 import server/store
 import ./main as server
 import ./numbering { Numbering }
-import ./scenes { add_edition, log_in, post_scan }
+import ./scenes { add_edition, columns, log_in, post_scan }
 import ./state { CopyIndexes, Edition, Printing }
 
 // The catalog as the server stores it, but with no rules.
@@ -69,8 +69,7 @@ test "an edition keeps a plain irregular leaf until its list is sent" with scena
 test "a copy keeps a blank or shared name until it's renamed or moved" with scenarios {
   with_older_data(() => {
     head = log_in("head")
-    listed = head.get("/editions/derge/copies")
-    expect List.filled_by(3, at => listed.text_at("copies.{at}.name")) == ["A", "A", " "]
+    expect columns(head.get("/editions/derge/copies"), "copies", ["name"]) == ["A", "A", " "]
     _ = post_scan(head, "third", "2 front legible")
     expect head.get("/copies/first/reading").text_at("sides.2.scan.from_copy.name") == " "
 

@@ -1,6 +1,6 @@
 import server/scenarios { Reply, TestClient, anonymous }
 import ./scenes {
-  add_copy, add_edition, add_scan, log_in, picture, post_scan, saved_name, with_server,
+  add_copy, add_edition, add_scan, columns, log_in, picture, post_scan, saved_name, with_server,
 }
 
 fn scan_all(volunteer: TestClient, copy_id: Str, labels: Str) {
@@ -9,14 +9,7 @@ fn scan_all(volunteer: TestClient, copy_id: Str, labels: Str) {
 
 // Returns a line for each side, such as "1 back substitute Hermitage".
 fn outline(reading: Reply) -> List<Text> {
-  List.filled_by(reading.int_at("sides.size"), at => {
-    line = ["leaf", "side", "source"].map(field => reading.text_at("sides.{at}.{field}")).join(" ")
-    if line.ends_with("gap") {
-      line
-    } else {
-      "{line} {reading.text_at("sides.{at}.scan.from_copy.name")}"
-    }
-  })
+  columns(reading, "sides", ["leaf", "side", "source", "scan.from_copy.name"])
 }
 
 test "a reading fills damaged places from the same blocks, and marks what's left" with scenarios {

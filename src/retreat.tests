@@ -3,7 +3,9 @@
 import json
 import server/scenarios { Reply, TestClient, anonymous, start }
 import ./main
-import ./scenes { add_copy, add_edition, log_in, new_member, picture, post_publication, post_scan }
+import ./scenes {
+  add_copy, add_edition, columns, log_in, new_member, picture, post_publication, post_scan,
+}
 import ./shown { open_page }
 
 // `scans` has the path of each scan by its copy's id and its label. `published` has the two 201s.
@@ -29,9 +31,7 @@ fn Retreat.scan(self, copy_id: Str, label: Str) -> Text {
 
 fn path_of(published: Reply) -> Text { "/publications/{published.text_at("id")}" }
 
-fn sources(published: Reply) -> Text {
-  List.filled_by(6, at => published.text_at("reading.sides.{at}.source")).join(" ")
-}
+fn sources(published: Reply) -> Text { columns(published, "reading.sides", ["source"]).join(" ") }
 
 fn Retreat.publish_temple(edit self) {
   published = post_publication(@pema, "Winter retreat", "copy_id", @temple)

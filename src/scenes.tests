@@ -138,3 +138,17 @@ pub fn post_publication(librarian: TestClient, title: Str, source: Str, id: Str)
 pub fn publish_copy(librarian: TestClient, copy_id: Str) -> Text {
   post_publication(librarian, "Winter retreat", "copy_id", copy_id).text_at("id")
 }
+
+// Returns a line for each item of a list in a reply, such as "1 front" for the fields "leaf" and
+// "side". A name with dots reaches into an object, and a field that an item lacks is left out.
+pub fn columns(reply: Reply, list: Str, fields: [Str]) -> List<Text> {
+  items = json.parse(reply.json_at(list))
+  items.root().items().map(item => fields.filter_map(field => cell(item, field)).join(" "))
+}
+
+fn cell(item: json.Node, field: Str) -> Text? {
+  (name, rest) = field.cut('.')
+  value = try item.get(name)
+  if rest is some(inner) { return cell(value, inner) }
+  if value.as_text() is some(text) { text } else { value.json() }
+}
