@@ -2,8 +2,8 @@ import json
 import tasks
 import server/scenarios { TestClient, anonymous, as_user, power_loss, start, wait }
 import ./scenes {
-  add_copy, add_edition, appoint, log_in, new_member, post_login, post_password, post_scan, roles,
-  sign_up, with_server,
+  add_copy, add_edition, add_scan, appoint, log_in, new_member, post_login, post_password,
+  post_scan, roles, sign_up, with_server,
 }
 
 test "a librarian appoints and dismisses only those whom they outrank" with scenarios {
@@ -19,6 +19,16 @@ test "a librarian appoints and dismisses only those whom they outrank" with scen
 
     expect appoint(head, "ann", "reader").status() == 204
     expect appoint(ann, "bo", "reader").status() == 403
+  })
+}
+
+test "giving someone the role that they have changes nothing" with scenarios {
+  with_server(() => {
+    head = log_in("head")
+    _ = (new_member(head, "ann", "volunteer"), sign_up("bo"))
+    expect appoint(head, "ann", "volunteer").status() == 204
+    expect appoint(head, "bo", "reader").status() == 204
+    expect roles(head) == "ann volunteer, head head_librarian"
   })
 }
 
@@ -101,6 +111,31 @@ test "a new password ends the old one and every earlier token, for good" with sc
       power_loss()
       start([])
     }
+  })
+}
+
+fn upload_statuses(clients: [TestClient], copy_id: Str) -> List<Int> {
+  clients.map(client => post_scan(client, copy_id, "1 back legible").status())
+}
+
+test "a volunteer keeps their scans under a new password, and earlier tokens can't upload"
+    with scenarios {
+  with_server(() => {
+    head = log_in("head")
+    temple = add_copy(head, add_edition(head, "Derge", 1), "Temple")
+    earlier = [new_member(head, "ann", "volunteer"), log_in("ann"), log_in("ann")]
+    scan = add_scan(earlier[0], temple, "1 front legible")
+    expect post_password(earlier[0], "a wrong one", "a better one").status() == 403
+    expect post_password(earlier[0], "ann password", "short").status() == 400
+    expect upload_statuses(earlier, temple) == [201, 201, 201]
+
+    renewed = as_user("ann").with_login(post_password(earlier[0], "ann password", "a better one"))
+    expect upload_statuses(earlier, temple) == [401, 401, 401]
+    expect upload_statuses([renewed], temple) == [201]
+    expect renewed.patch(scan.path, `{"side":"back"}`).status() == 200
+
+    start([])
+    expect upload_statuses(earlier, temple) == [401, 401, 401]
   })
 }
 

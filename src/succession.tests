@@ -5,21 +5,29 @@ import server/scenarios { TestClient, power_loss, start }
 import ./access { Role, head_librarian_rank }
 import ./main as server
 import ./scenes {
-  add_copy, add_edition, add_scan, appoint, log_in, new_member, post_login, post_scan, roles,
-  sign_up, start_with_head, with_server,
+  add_copy, add_edition, add_scan, appoint, log_in, new_member, post_edition, post_login, post_scan,
+  roles, sign_up, start_with_head, with_server,
 }
 import ./state { database }
 
 test "a start with a new name makes that account the only head" with scenarios {
   with_server(() => {
     head = log_in("head")
-    _ = (new_member(head, "ann", "volunteer"), new_member(head, "bob", "librarian"), sign_up("cat"))
+    bob = new_member(head, "bob", "librarian")
+    _ = (new_member(bob, "ann", "volunteer"), sign_up("cat"))
+    start_with_head("ann", "another password")
+    expect roles(bob) == "ann volunteer, bob librarian, head head_librarian"
+    expect post_login("ann", "another password").status() == 401
+
     start_with_head("tashi", "tashi password")
-    tashi = log_in("tashi")
-    expect roles(tashi) == "ann volunteer, bob librarian, tashi head_librarian"
+    expect roles(log_in("tashi")) == "ann volunteer, bob librarian, tashi head_librarian"
     expect appoint(head, "cat", "librarian").status() == 403
-    expect appoint(head, "tashi", "reader").status() == 403
-    expect appoint(tashi, "head", "reader").status() == 204
+    for name in ["bob", "tashi"] { expect appoint(head, name, "reader").status() == 403 }
+
+    // The earlier head's name is no longer a new one.
+    start_with_head("head", "head password")
+    expect roles(bob) == "ann volunteer, bob librarian, tashi head_librarian"
+    expect post_edition(head, "Derge", 1).status() == 403
 
     start_with_head("yeshe", "yeshe password")
     expect roles(log_in("yeshe")) == "ann volunteer, bob librarian, yeshe head_librarian"

@@ -1,8 +1,8 @@
 import tasks
 import server/scenarios { anonymous, as_user }
 import ./scenes {
-  add_copy, add_edition, add_scan, appoint, log_in, new_member, post_login, post_scan, scan_path,
-  with_server,
+  add_copy, add_edition, add_scan, appoint, columns, log_in, new_member, post_login, post_scan,
+  scan_path, with_server,
 }
 
 test "a librarian sees who sent each scan, even after a relabeling or a dismissal" with scenarios {
@@ -26,6 +26,27 @@ test "a librarian sees who sent each scan, even after a relabeling or a dismissa
 
     expect ann.get(path).status() == 403 and anonymous().get(path).status() == 401
     expect bob.get("/copies/unknown/uploads").status() == 404
+  })
+}
+
+test "a broken scan is traced to its sender, and relabeling it brings back the good one"
+    with scenarios {
+  with_server(() => {
+    head = log_in("head")
+    bob = new_member(head, "bob", "librarian")
+    temple = add_copy(bob, add_edition(bob, "Derge", 1), "Temple")
+    good = add_scan(new_member(bob, "ann", "volunteer"), temple, "1 front legible")
+    first_bytes: List<u8> = [0xff, 0xd8, 0xff]
+    broken = add_scan(new_member(bob, "dan", "volunteer"), temple, "1 front legible", first_bytes)
+    path = "/copies/{temple}"
+    expect bob.get("{path}/reading").text_at("sides.0.scan.url").starts_with(broken.url)
+
+    expect appoint(bob, "dan", "reader").status() == 204
+    expect bob.patch(broken.path, `{"legibility":"illegible"}`).status() == 200
+    expect bob.get("{path}/reading").text_at("sides.0.scan.url").starts_with(good.url)
+    expect columns(bob.get("{path}/uploads"), "scans", ["url", "legibility", "uploaded_by"])
+      == ["{good.url} legible ann", "{broken.url} illegible dan"]
+    expect not bob.get("{path}/scans").contains("uploaded_by")
   })
 }
 
