@@ -45,6 +45,7 @@ type Harm =
   | move_supplier
   | delete_main
   | renumber
+  | lengthen
 
 fn Library.attempt(self, by: TestClient, harm: Harm) -> Reply {
   match harm {
@@ -57,6 +58,7 @@ fn Library.attempt(self, by: TestClient, harm: Harm) -> Reply {
     :move_supplier => by.patch("/copies/{@temple}", @move)
     :delete_main => by.delete("/copies/{@gift}")
     :renumber => by.patch(@edition, `{"title":"Other","numbering":{"irregular_leaves":["2-3"]}}`)
+    :lengthen => by.patch(@edition, `{"numbering":{"last_leaf":4}}`)
   }
 }
 
@@ -90,6 +92,33 @@ test "what a publication relies on can't be changed until it's withdrawn" with s
   })
 }
 
+test "a published scan's own volunteer can't change it either" with scenarios {
+  with_server(() => {
+    library = library_to_publish()
+    id = publish_copy(library.head, library.gift)
+    for harm in [Harm.remove_scan, :relabel_leaf, :relabel_side, :relabel_legibility, :move_scan] {
+      expect is_refused_for(library.attempt(library.ann, harm), id)
+    }
+  })
+}
+
+test "a withdrawal frees just the scans that no other publication uses" with scenarios {
+  with_server(() => {
+    Library { head, ann, gift, temple, scan, .. } = library_to_publish()
+    earlier = publish_copy(head, gift)
+    back = add_scan(ann, temple, "1 back legible")
+    later = publish_copy(head, gift)
+    expect is_refused_for(head.delete(back.path), later)
+
+    start([])
+    expect head.delete("/publications/{later}").status() == 204
+    expect head.delete(back.path).status() == 204
+    expect is_refused_for(head.delete(scan), earlier)
+    expect head.delete("/publications/{earlier}").status() == 204
+    expect head.delete(scan).status() == 204
+  })
+}
+
 test "a publication is in the way of nothing else" with scenarios {
   with_server(() => {
     library = library_to_publish()
@@ -98,7 +127,9 @@ test "a publication is in the way of nothing else" with scenarios {
     before = head.get(path).json_at("reading")
 
     same_leaves = `{"title":"a","blocks":"b","numbering":{"last_leaf":4,"skipped_numbers":[4]}}`
+    expect head.patch(edition, `{"numbering":{"last_leaf":3}}`).status() == 200
     expect head.patch(edition, same_leaves).status() == 200
+    expect ann.patch(scan, `{"legibility":"legible"}`).status() == 200
     expect ann.patch(scan, `{"leaf":"1","side":"front","legibility":"legible"}`).status() == 200
     expect move_scan(ann, scan, temple).status() == 200
     expect move_scan(ann, scan, "unknown").status() == 400
