@@ -1,9 +1,138 @@
 // Moving a scan that went to the wrong copy.
 import json
 import tasks
-import server/scenarios { TestClient, anonymous, power_loss, start, wait }
+import server/scenarios { Reply, TestClient, anonymous, power_loss, start, wait }
 import ./scenes {
-  add_copy, add_edition, add_scan, log_in, move_scan, new_member, picture, scan_path, with_server,
+  Uploaded, add_copy, add_edition, add_scan, columns, log_in, move_scan, new_member, picture,
+  scan_path, with_server,
+}
+
+// ## Where moved scans end up
+
+// Temple and Hermitage are of one edition with two leaves. In the order of these fields, ann has
+// sent Temple its first three sides, and then bob has sent Hermitage its 1 front.
+data Misfiled {
+  head: TestClient,
+  ann: TestClient,
+  bob: TestClient,
+  derge: Text,
+  temple: Text,
+  hermitage: Text,
+  first: Uploaded,
+  second: Uploaded,
+  third: Uploaded,
+  bobs: Uploaded,
+}
+
+fn misfile() -> Misfiled {
+  head = log_in("head")
+  (ann, bob) = (new_member(head, "ann", "volunteer"), new_member(head, "bob", "volunteer"))
+  derge = add_edition(head, "Derge", 2)
+  (temple, hermitage) = (add_copy(head, derge, "Temple"), add_copy(head, derge, "Hermitage"))
+  first = add_scan(ann, temple, "1 front legible")
+  second = add_scan(ann, temple, "1 back legible")
+  third = add_scan(ann, temple, "2 front legible")
+  bobs = add_scan(bob, hermitage, "1 front legible")
+  Misfiled { head, ann, bob, derge, temple, hermitage, first, second, third, bobs }
+}
+
+// The copy has to list just these scans, in order, and each has to download its own picture.
+fn check_list(copy_id: Str, scans: [Uploaded]) {
+  listed = anonymous().get("/copies/{copy_id}/scans")
+  expect columns(listed, "scans", ["id"]) == scans.map(scan => scan.id)
+  for at, url in columns(listed, "scans", ["url"]) {
+    expect anonymous().get(url).bytes() == scans[at].image
+  }
+}
+
+fn uploaders(librarian: TestClient, copy_id: Str) -> List<Text> {
+  columns(librarian.get("/copies/{copy_id}/uploads"), "scans", ["uploaded_by"])
+}
+
+fn label_of(scan: Reply) -> Text {
+  expect scan.status() == 200
+  placement = if scan.json_at("is_placed") == "true" { "placed" } else { "unplaced" }
+  "{scan.text_at("leaf")} {scan.text_at("side")} {scan.text_at("legibility")} {placement}"
+}
+
+test "a volunteer moves their scan, and both copies' lists and readings follow" with scenarios {
+  with_server(() => {
+    Misfiled { head, ann, temple, hermitage, first, second, third, bobs, .. } = misfile()
+    moved = move_scan(ann, second.path, hermitage)
+    expect moved.text_at("id") == second.id and label_of(moved) == "1 back legible placed"
+    expect moved.text_at("url") == "{scan_path(hermitage, second.id)}/image"
+    expect anonymous().get(second.url).status() == 404
+    check_list(temple, [first, third])
+    check_list(hermitage, [second, bobs])
+    expect uploaders(head, hermitage) == ["ann", "bob"]
+
+    reading = anonymous().get("/copies/{temple}/reading")
+    expect columns(reading, "sides", ["source", "scan.from_copy.name"])
+      == ["main Temple", "substitute Hermitage", "main Temple", "gap"]
+    expect reading.int_at("switches") == 2
+    expect anonymous().get(reading.text_at("sides.1.scan.url")).bytes() == second.image
+
+    rescans = anonymous().get("/copies/{temple}/rescans")
+    expect columns(rescans, "rescans", ["leaf", "side", "reason", "is_urgent"])
+      == ["1 back missing false", "2 back missing true"]
+    expect columns(anonymous().get("/copies/{hermitage}/rescans"), "rescans", ["leaf", "side"])
+      == ["2 front", "2 back"]
+  })
+}
+
+test "a move that's refused, or is to the scan's own copy, changes nothing" with scenarios {
+  with_server(() => {
+    Misfiled { ann, bob, temple, hermitage, first, .. } = misfile()
+    list = "/copies/{temple}/scans"
+    before = anonymous().get(list)
+    expect move_scan(bob, first.path, hermitage).status() == 403
+    expect move_scan(anonymous(), first.path, hermitage).status() == 401
+    expect ann.patch(first.path, `{"copy_id":"unknown","leaf":"2"}`).status() == 400
+    expect anonymous().get(list).body == before.body
+
+    stayed = move_scan(ann, first.path, temple)
+    expect label_of(stayed) == "1 front legible placed" and stayed.body == before.json_at("scans.0")
+    expect anonymous().get(list).body == before.body
+  })
+}
+
+test "scans that a librarian moves keep their age and their volunteer, across a restart"
+    with scenarios {
+  with_server(() => {
+    Misfiled { head, ann, bob, temple, hermitage, first, second, third, bobs, .. } = misfile()
+    for scan in [second, first, third] {
+      expect move_scan(head, scan.path, hermitage).status() == 200
+    }
+
+    check_list(hermitage, [first, second, third, bobs])
+    expect uploaders(head, hermitage) == ["ann", "ann", "ann", "bob"]
+    chosen = anonymous().get("/copies/{hermitage}/reading").text_at("sides.0.scan.url")
+    expect anonymous().get(chosen).bytes() == bobs.image
+
+    expect head.delete("/copies/{temple}").status() == 204
+    start([])
+    check_list(hermitage, [first, second, third, bobs])
+    expect bob.delete(scan_path(hermitage, first.id)).status() == 403
+    expect ann.delete(scan_path(hermitage, first.id)).status() == 204
+  })
+}
+
+test "a scan that's moved to another edition is placed by that one's numbering" with scenarios {
+  with_server(() => {
+    Misfiled { head, ann, derge, hermitage, third, bobs, .. } = misfile()
+    gift = add_copy(head, add_edition(head, "Derge", 1, title: "Diamond Sutra"), "Gift")
+    stray = move_scan(ann, third.path, gift)
+    expect label_of(stray) == "2 front legible unplaced"
+    expect anonymous().get("/copies/{gift}/rescans").json_at("unplaced_scans") == "[{stray.body}]"
+    expect columns(anonymous().get("/editions/{derge}/reading"), "sides", ["source"])
+      == ["main", "main", "gap", "gap"]
+
+    fields = json.object().put("copy_id", hermitage).put("side", "back").finish()
+    expect label_of(ann.patch(scan_path(gift, third.id), fields)) == "2 back legible placed"
+    check_list(gift, [])
+    start([])
+    check_list(hermitage, [third, bobs])
+  })
 }
 
 // ## One scan, and what can go wrong as it moves
