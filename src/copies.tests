@@ -111,6 +111,23 @@ test "a copy's own name isn't in its way, and a publication's refusal comes befo
   })
 }
 
+test "a copy whose name is taken in another edition is moved there under a new one" with scenarios {
+  with_server(() => {
+    head = log_in("head")
+    (derge, narthang) = (add_edition(head, "Derge", 1), add_edition(head, "Narthang", 1))
+    _ = add_copy(head, derge, "Temple")
+    added = post_copy(head, narthang, "Temple")
+    expect added.status() == 201
+    path = "/copies/{added.text_at("id")}"
+    expect head.patch(path, json.object().put("edition_id", derge).finish()).status() == 409
+    expect head.get(path).body == added.body
+
+    renamed = json.object().put("edition_id", derge).put("name", "Gift")
+    expect head.patch(path, renamed.finish()).status() == 200
+    expect head.patch(path, `{"name":"Gift"}`).status() == 200
+  })
+}
+
 test "of those who race for a name, one gets it" with scenarios {
   with_server(() => {
     head = log_in("head")

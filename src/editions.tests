@@ -44,10 +44,12 @@ test "a plain number isn't an irregular leaf, and its refusal shows what to writ
     expect refused.text_at("message").contains(`"2.1"`)
     expect head.get("/editions").int_at("editions.size") == 0
 
-    path = "/editions/{add_edition(head, "Derge", 3, irregular: ["2.1"])}"
+    added = post_edition(head, "Derge", 3, irregular: ["2.1"])
+    expect added.status() == 201 and added.json_at("leaves") == `["1","2","2.1","3"]`
+    path = "/editions/{added.text_at("id")}"
     corrected = head.patch(path, `{"numbering":{"irregular_leaves":["2.1","3"]}}`)
     expect corrected.status() == 400 and corrected.text_at("error") == "bad_numbering"
     expect corrected.text_at("message").contains(`"3.1"`)
-    expect head.get(path).json_at("leaves") == `["1","2","2.1","3"]`
+    expect head.get(path).body == added.body
   })
 }

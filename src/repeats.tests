@@ -1,26 +1,38 @@
 // A request that's repeated under its `idempotency-key` isn't done again.
 import server/scenarios { Reply, TestClient, day, kill, power_loss, send_sigterm, start, wait }
 import ./scenes {
-  add_copy, add_edition, appoint, log_in, move_scan, new_member, post_password, post_publication,
-  post_scan, scan_path, with_server,
+  add_copy, add_edition, add_scan, appoint, log_in, move_scan, new_member, picture, post_password,
+  post_publication, post_scan, scan_path, with_server,
 }
 
-test "a repeat on the next day neither publishes again nor displaces a rescan" with scenarios {
+test "a repeat days later neither publishes again nor displaces a rescan" with scenarios {
   with_server(() => {
     head = log_in("head")
+    ann = new_member(head, "ann", "volunteer")
     derge = add_edition(head, "Derge", 1)
     temple = add_copy(head, derge, "Temple")
     (uploader, publisher) =
-      (head.with_header("idempotency-key", "a"), head.with_header("idempotency-key", "b"))
+      (ann.with_header("idempotency-key", "a"), head.with_header("idempotency-key", "b"))
     upload = post_scan(uploader, temple, "1 front legible")
-    rescan = post_scan(head, temple, "1 front legible").text_at("url")
+    rescan = add_scan(ann, temple, "1 front legible", picture("a rescan"))
     published = post_publication(publisher, "Winter retreat", "copy_id", temple)
 
-    wait(25h)
-    expect post_scan(uploader, temple, "1 front legible").body == upload.body
-    expect post_publication(publisher, "Winter retreat", "copy_id", temple).body == published.body
-    expect head.get("/copies/{temple}/reading").text_at("sides.0.scan.url").starts_with(rescan)
-    expect head.get("/editions/{derge}/publications").int_at("publications.size") == 1
+    // These are the next day, and the 29th with a restart. The tokens are the same throughout.
+    for (pause, restarts) in [(25h, false), (day * 29 - 25h, true)] {
+      wait(pause)
+      if restarts { start([]) }
+      repeats = [
+        post_scan(uploader, temple, "1 front legible"),
+        post_publication(publisher, "Winter retreat", "copy_id", temple),
+      ]
+      expect repeats.map(reply => reply.status()) == [201, 201]
+      expect repeats[0].body == upload.body and repeats[1].body == published.body
+
+      chosen = head.get("/copies/{temple}/reading").text_at("sides.0.scan.url")
+      expect chosen.starts_with(rescan.url) and head.get(chosen).bytes() == rescan.image
+      expect head.get("/copies/{temple}/scans").int_at("scans.size") == 2
+      expect head.get("/editions/{derge}/publications").int_at("publications.size") == 1
+    }
   })
 }
 

@@ -6,7 +6,7 @@ import ./access { Role, head_librarian_rank }
 import ./main as server
 import ./scenes {
   add_copy, add_edition, add_scan, appoint, log_in, new_member, post_edition, post_login, post_scan,
-  roles, sign_up, start_with_head, with_server,
+  publish_copy, roles, sign_up, start_with_head, with_server,
 }
 import ./state { database }
 
@@ -102,19 +102,25 @@ test "data that has two heads keeps both until a start with a new name" with sce
   })
 }
 
-test "a replaced head can't remove a volunteer's scan, or their own" with scenarios {
+test "a replaced head can't remove a scan or a publication, unless they're appointed again"
+    with scenarios {
   with_server(() => {
     head = log_in("head")
     temple = add_copy(head, add_edition(head, "Derge", 1), "Temple")
     ann = new_member(head, "ann", "volunteer")
+    publication = "/publications/{publish_copy(head, temple)}"
     scans = [ann, head].map(by => add_scan(by, temple, "1 front legible"))
 
     start_with_head("tashi", "tashi password")
     for thief in [head, log_in("head")] {
       for scan in scans { expect thief.delete(scan.path).status() == 403 }
+      expect thief.delete(publication).status() == 403
     }
 
     for scan in scans { expect head.get(scan.url).status() == 200 }
+
+    expect appoint(log_in("tashi"), "head", "librarian").status() == 204
+    expect head.delete(scans[0].path).status() == 204
   })
 }
 
