@@ -118,6 +118,18 @@ fn upload_statuses(clients: [TestClient], copy_id: Str) -> List<Int> {
   clients.map(client => post_scan(client, copy_id, "1 back legible").status())
 }
 
+test "logging out ends just that token, for good" with scenarios {
+  with_server(() => {
+    head = log_in("head")
+    temple = add_copy(head, add_edition(head, "Derge", 1), "Temple")
+    tokens = [new_member(head, "ann", "volunteer"), log_in("ann")]
+    expect tokens[0].post("/logout", "").status() == 204
+    expect upload_statuses(tokens, temple) == [401, 201]
+    start([])
+    expect upload_statuses(tokens, temple) == [401, 201]
+  })
+}
+
 test "a volunteer keeps their scans under a new password, and earlier tokens can't upload"
     with scenarios {
   with_server(() => {

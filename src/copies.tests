@@ -1,6 +1,6 @@
 import json
 import tasks
-import server/scenarios { anonymous }
+import server/scenarios { TestClient, anonymous }
 import ./scenes { add_copy, add_edition, log_in, post_copy, publish_copy, with_server }
 
 test "a copy is listed under its edition, which a librarian can correct" with scenarios {
@@ -111,6 +111,37 @@ test "a copy's own name isn't in its way, and a publication's refusal comes befo
   })
 }
 
+fn move_as(librarian: TestClient, path: Str, edition: Str, name: Str) -> scenarios.Reply {
+  librarian.patch(path, json.object().put("edition_id", edition).put("name", name).finish())
+}
+
+test "a bad edition is refused first, then a blank name, a publication, a taken name and the limit"
+    with scenarios {
+  with_server(() => {
+    head = log_in("head")
+    (derge, full) = (add_edition(head, "Derge", 1), add_edition(head, "Narthang", 1))
+    for i in 1..=30 { _ = add_copy(head, full, "Copy {i}") }
+    temple = add_copy(head, derge, "Temple")
+    path = "/copies/{temple}"
+    stored = head.get(path).body
+    over = head.patch(path, json.object().put("edition_id", full).finish())
+    expect over.status() == 409
+    expect over.text_at("message") == "An edition can have at most 30 copies."
+    taken = move_as(head, path, full, "Copy 1")
+    expect taken.status() == 409 and taken.text_at("error") == "name_taken"
+
+    _ = publish_copy(head, temple)
+    published = move_as(head, path, full, "Copy 1")
+    expect published.status() == 409 and published.text_at("error") == "published"
+    blank = move_as(head, path, full, " ")
+    expect blank.status() == 400 and blank.text_at("field") == "name"
+    expect head.get(path).body == stored
+
+    stray = post_copy(head, "unknown", " ")
+    expect stray.status() == 400 and stray.text_at("field") == "edition_id"
+  })
+}
+
 test "a copy whose name is taken in another edition is moved there under a new one" with scenarios {
   with_server(() => {
     head = log_in("head")
@@ -122,8 +153,7 @@ test "a copy whose name is taken in another edition is moved there under a new o
     expect head.patch(path, json.object().put("edition_id", derge).finish()).status() == 409
     expect head.get(path).body == added.body
 
-    renamed = json.object().put("edition_id", derge).put("name", "Gift")
-    expect head.patch(path, renamed.finish()).status() == 200
+    expect move_as(head, path, derge, "Gift").status() == 200
     expect head.patch(path, `{"name":"Gift"}`).status() == 200
   })
 }

@@ -119,6 +119,23 @@ test "a withdrawal frees just the scans that no other publication uses" with sce
   })
 }
 
+test "a bad numbering gets its 400, even where a publication is in the way" with scenarios {
+  with_server(() => {
+    head = log_in("head")
+    derge = add_edition(head, "Derge", 3)
+    fields = "\{\"title\":\"A class\",\"edition_id\":\"{derge}\",\"copy_id\":null}"
+    expect head.post("/publications", fields).status() == 201
+    for (patch, status, code) in [
+      (`{"numbering":{"last_leaf":4}}`, 409, "published"),
+      (`{"numbering":{"last_leaf":4,"irregular_leaves":["2"]}}`, 400, "bad_numbering"),
+      (`{"numbering":{"last_leaf":4,"skipped_numbers":[5]}}`, 400, "bad_numbering"),
+    ] {
+      refused = head.patch("/editions/{derge}", patch)
+      expect refused.status() == status and refused.text_at("error") == code
+    }
+  })
+}
+
 test "a publication is in the way of nothing else" with scenarios {
   with_server(() => {
     library = library_to_publish()

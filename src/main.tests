@@ -83,3 +83,7 @@ test "no read fails because what it's reading is being removed" with scenarios {
     for status in statuses { expect status == 200 or status == 404 }
   })
 }
+
+test "the health check needs no token" with scenarios {
+  with_server(() => { expect anonymous().get("/healthz").status() == 200 })
+}

@@ -1,7 +1,7 @@
 import server/scenarios { anonymous }
 import ./scenes {
-  Uploaded, add_copy, add_edition, add_scan, columns, log_in, new_member, picture, post_scan,
-  scan_path, with_server,
+  Uploaded, add_copy, add_edition, add_scan, columns, log_in, move_scan, new_member, picture,
+  post_scan, scan_path, with_server,
 }
 
 test "a side is listed until its copy has a legible scan of it" with scenarios {
@@ -78,5 +78,24 @@ test "a leaf's whole label never clashes, and a relabeling or a removal ends a c
     expect ann.patch(fronts[1].path, `{"leaf":"2-3"}`).status() == 200
     expect ann.delete(rival.path).status() == 204
     check_clashing(temple, [])
+  })
+}
+
+test "scans clash once they're in one copy, and until their leaf is split" with scenarios {
+  with_server(() => {
+    head = log_in("head")
+    ann = new_member(head, "ann", "volunteer")
+    derge = add_edition(head, "Derge", 4, irregular: ["1-3"])
+    (temple, gift) = (add_copy(head, derge, "Temple"), add_copy(head, derge, "Gift"))
+    first = add_scan(ann, temple, "1 front legible")
+    second = add_scan(ann, gift, "3 front legible")
+    for copy_id in [temple, gift] { check_clashing(copy_id, []) }
+
+    moved = move_scan(ann, first.path, gift)
+    check_clashing(gift, [Uploaded { ..first, url: moved.text_at("url") }, second])
+    check_clashing(temple, [])
+
+    expect head.patch("/editions/{derge}", `{"numbering":{"irregular_leaves":[]}}`).status() == 200
+    check_clashing(gift, [])
   })
 }

@@ -1,8 +1,8 @@
 import tasks
 import server/scenarios { anonymous, power_loss, start, wait }
 import ./scenes {
-  add_copy, add_edition, add_scan, appoint, log_in, new_member, picture, post_scan, sign_up,
-  with_server,
+  add_copy, add_edition, add_scan, appoint, log_in, new_member, picture, post_scan, saved_name,
+  sign_up, with_server,
 }
 
 test "a volunteer's scan survives a power failure, and anyone can download it" with scenarios {
@@ -20,6 +20,21 @@ test "a volunteer's scan survives a power failure, and anyone can download it" w
     expect image.header("content-disposition").contains("2-back-copy-{temple}.jpg")
     expect anonymous().get("/copies/{temple}/scans").text_at("scans.0.legibility") == "illegible"
     expect head.delete("/copies/{temple}").status() == 409
+  })
+}
+
+test "a PNG of leaf 01 is of leaf 1, and downloads under its label and its copy" with scenarios {
+  with_server(() => {
+    head = log_in("head")
+    temple = add_copy(head, add_edition(head, "Derge", 3), "Temple")
+    png: List<u8> = [0x89, 'P', 'N', 'G', '\r', '\n', 0x1a, '\n']
+    added = post_scan(new_member(head, "ann", "volunteer"), temple, "01 front legible", png)
+    expect added.status() == 201
+    expect added.text_at("leaf") == "1" and added.json_at("is_placed") == "true"
+
+    image = anonymous().get(added.text_at("url"))
+    expect image.header("content-type") == "image/png"
+    expect saved_name(image) == "1-front-copy-{temple}.png"
   })
 }
 
