@@ -98,8 +98,11 @@ fn links(heading: Str, sides: [SideView]) -> Html {
   "<nav><h2>{heading}</h2>\n<ul>{sides.map(side => link(side))}</ul></nav>"
 }
 
+// The id of a side's figure, which a link to that side names.
+fn anchor(side: SideView) -> Text { "leaf-{side.leaf}-{side.side.name}" }
+
 fn link(side: SideView) -> Html {
-  "<li><a href=\"#leaf-{side.leaf.text()}-{side.side.name}\">{side.leaf.text()} {side.side.name}</a></li>\n"
+  "<li><a href=\"#{anchor(side)}\">{side.leaf.text()} {side.side.name}</a></li>\n"
 }
 
 fn figure(side: SideView) -> Html {
@@ -111,7 +114,7 @@ fn figure(side: SideView) -> Html {
   }
 
   """
-    <figure id="leaf-{side.leaf.text()}-{side.side.name}">
+    <figure id="{anchor(side)}">
     <figcaption><b>{name}</b>{marks(side).map(text => mark(text))}</figcaption>
     {picture}
     </figure>

@@ -64,7 +64,7 @@ fn withdraw(caller: Librarian, request: Request, id: Str) -> Response {
 }
 
 fn assembled(state: State, fields: PublicationFields) -> Publication {
-  claim if succeeds { state.bears_out(result) }
+  claim if succeeds { state.publication_fits(result) }
 
   // It's a reading of the copy or the edition that was named, and follows the rules of a live one.
   claim if succeeds {
@@ -113,7 +113,7 @@ pub fn view_of(state: State, id: Str) -> PublicationView {
 // Whether it's a gap where the edition now has a scan, or illegible where it now has a legible one.
 spec fn is_improvable(state: State, edition_id: Str, entry: Entry) -> Bool {
   any scan: Candidate {
-    state.offers(edition_id, scan)
+    state.stores_edition_scan(edition_id, scan)
       and scan.shows(entry.place)
       and (entry.source is :gap
         or (entry.source.scan()?.legibility == some(:illegible) and scan.legibility is :legible))

@@ -56,11 +56,15 @@ pub data Wanted { edition_id: Text, favored: Text? }
 // beats, or else by a gap.
 spec fn Wanted.allows(self, state: State, place: Place, chosen: Candidate?) -> Bool {
   if chosen is some(scan) {
-    state.offers(@edition_id, scan) and scan.shows(place) and every rival: Candidate {
-      not (state.offers(@edition_id, rival) and rival.shows(place) and rival.beats(scan, @favored))
+    state.stores_edition_scan(@edition_id, scan) and scan.shows(place) and every rival: Candidate {
+      not (state.stores_edition_scan(@edition_id, rival)
+        and rival.shows(place)
+        and rival.beats(scan, @favored))
     }
   } else {
-    every scan: Candidate { not (state.offers(@edition_id, scan) and scan.shows(place)) }
+    every scan: Candidate {
+      not (state.stores_edition_scan(@edition_id, scan) and scan.shows(place))
+    }
   }
 }
 
@@ -96,7 +100,7 @@ pub fn reading_of(state: State, wanted: Wanted) -> Reading {
   claim if succeeds {
     every entry in result.entries {
       if entry.source.scan() is some(scan) {
-        state.offers(wanted.edition_id, scan) and scan.shows(entry.place)
+        state.stores_edition_scan(wanted.edition_id, scan) and scan.shows(entry.place)
       }
     }
   }
@@ -106,7 +110,7 @@ pub fn reading_of(state: State, wanted: Wanted) -> Reading {
   claim if succeeds {
     every entry in result.entries {
       every stored: Candidate {
-        if state.offers(wanted.edition_id, stored) and stored.shows(entry.place) {
+        if state.stores_edition_scan(wanted.edition_id, stored) and stored.shows(entry.place) {
           entry.source.scan() is some(scan)
             and (scan.legibility is :legible or stored.legibility is :illegible)
         }
@@ -119,7 +123,7 @@ pub fn reading_of(state: State, wanted: Wanted) -> Reading {
     every entry in result.entries {
       every own: Candidate {
         if wanted.favored == some(own.copy_id)
-            and state.offers(wanted.edition_id, own)
+            and state.stores_edition_scan(wanted.edition_id, own)
             and own.shows(entry.place)
             and own.legibility is :legible {
           entry.source is :main(scan) and scan.copy_id == own.copy_id
@@ -134,7 +138,7 @@ pub fn reading_of(state: State, wanted: Wanted) -> Reading {
 }
 
 pub data ReadingView is Json {
-  main_copy: CopyView?,
+  main_copy: CopySummary?,
   switches: Int,
   substitutes: Int,
   illegible: Int,
@@ -142,10 +146,10 @@ pub data ReadingView is Json {
   sides: List<SideView>,
 }
 
-pub data CopyView { id: Text, name: Text }
+pub data CopySummary { id: Text, name: Text }
 pub type SourceView = main | substitute | gap
 pub data SideView { leaf: Leaf, side: Side, source: SourceView, scan: Download? }
-pub data Download { from_copy: CopyView, legibility: Legibility, url: Text, file_name: Text }
+pub data Download { from_copy: CopySummary, legibility: Legibility, url: Text, file_name: Text }
 
 // Whether this tells a reader just what's in `reading`, and its totals are those of its own sides.
 pub spec fn ReadingView.presents(self, state: State, reading: Reading) -> Bool {
@@ -176,7 +180,7 @@ spec fn Download.presents(self, state: State, chosen: Candidate) -> Bool {
     and @url == "/copies/{chosen.copy_id}/scans/{chosen.scan_id}/image?file_name={@file_name}"
 }
 
-spec fn CopyView.is_stored(self, state: State) -> Bool {
+spec fn CopySummary.is_stored(self, state: State) -> Bool {
   state.copies.row(@id) is some(printing) and printing.name == @name
 }
 
@@ -194,9 +198,9 @@ pub fn view(state: State, reading: Reading) -> ReadingView {
   }
 }
 
-fn copy_view(state: State, id: Str) -> CopyView {
+fn copy_view(state: State, id: Str) -> CopySummary {
   printing = state.copies.get(id) else panic("every scan has a copy")
-  CopyView { id, name: printing.name }
+  CopySummary { id, name: printing.name }
 }
 
 fn side_view(state: State, number: Int, entry: Entry) -> SideView {

@@ -33,7 +33,7 @@ spec fn Rescan.place(self) -> Place { Place { leaf: @leaf, side: @side } }
 spec fn lacks(state: State, copy_id: Str, place: Place) -> Bool {
   every scan: Candidate {
     not (scan.copy_id == copy_id
-      and state.holds(scan)
+      and state.stores_scan(scan)
       and scan.shows(place)
       and scan.legibility is :legible)
   }
@@ -53,10 +53,10 @@ fn rescan_list(state: State, id: Str) -> RescanList {
   claim if succeeds and state.copies.row(id) is some(printing) {
     every listed in result.rescans {
       (listed.reason is :illegible) == (any scan: Candidate {
-        scan.copy_id == id and state.holds(scan) and scan.shows(listed.place())
+        scan.copy_id == id and state.stores_scan(scan) and scan.shows(listed.place())
       })
         and listed.is_urgent == every scan: Candidate {
-          not (state.offers(printing.edition_id, scan)
+          not (state.stores_edition_scan(printing.edition_id, scan)
             and scan.shows(listed.place())
             and scan.legibility is :legible)
         }

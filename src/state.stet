@@ -14,7 +14,8 @@ pub type Name = Text where 1 <= it.char_count() <= 500, "must have 1 to 500 char
 // edition, since its sides begin and end at other words.
 pub data Edition { title: Name, blocks: Name, numbering: Numbering }
 
-// A copy: one stack of leaves that was printed from an edition's blocks.
+// A copy: one stack of leaves that was printed from an edition's blocks. It has this name in the
+// code because `copy` is a reserved word in Stet, and `Copy` is one of its traits.
 pub data Printing { edition_id: Text, name: Name }
 
 // Whether its name has a letter or a digit. Unicode calls a few invisible fillers letters too.
@@ -145,15 +146,15 @@ pub spec fn State.numbering_at(self, copy_id: Str) -> Numbering? {
   @editions.row(printing.edition_id)?.numbering
 }
 
-// Whether this describes a stored scan, of a copy that was printed from this edition's blocks.
-pub spec fn State.offers(self, edition_id: Str, candidate: Candidate) -> Bool {
+// Whether this describes a stored scan, of one of this edition's copies.
+pub spec fn State.stores_edition_scan(self, edition_id: Str, candidate: Candidate) -> Bool {
   @copies.row(candidate.copy_id) is some(printing)
     and printing.edition_id == edition_id
-    and @holds(candidate)
+    and @stores_scan(candidate)
 }
 
-// Whether this describes a stored scan.
-pub spec fn State.holds(self, candidate: Candidate) -> Bool {
+// Whether this describes a stored scan, of any edition.
+pub spec fn State.stores_scan(self, candidate: Candidate) -> Bool {
   @scans.row((candidate.copy_id, candidate.scan_id)) is some(scan)
     and scan.place == candidate.place
     and scan.legibility == candidate.legibility
@@ -161,14 +162,16 @@ pub spec fn State.holds(self, candidate: Candidate) -> Bool {
 
 // Returns the scans of every copy that was printed from an edition's blocks.
 pub fn State.candidates(self, edition_id: Str) -> List<Candidate> {
-  claim every candidate: Candidate { result.has(candidate) == @offers(edition_id, candidate) }
+  claim every candidate: Candidate {
+    result.has(candidate) == @stores_edition_scan(edition_id, candidate)
+  }
 
   copies = @copies_of(edition_id)
   var found = List<Candidate>()
   for at, (copy_id, _) in copies {
     invariant every candidate: Candidate {
       found.has(candidate)
-        == (@holds(candidate) and any i in 0..at { copies[i].0 == candidate.copy_id })
+        == (@stores_scan(candidate) and any i in 0..at { copies[i].0 == candidate.copy_id })
     }
 
     found.append(@candidates_in(copy_id))
@@ -179,7 +182,7 @@ pub fn State.candidates(self, edition_id: Str) -> List<Candidate> {
 
 fn State.candidates_in(self, id: Str) -> List<Candidate> {
   claim every candidate: Candidate {
-    result.has(candidate) == (candidate.copy_id == id and @holds(candidate))
+    result.has(candidate) == (candidate.copy_id == id and @stores_scan(candidate))
   }
 
   @scans.all().under(id).to_list().map((((copy_id, scan_id), scan)) => {
@@ -187,30 +190,33 @@ fn State.candidates_in(self, id: Str) -> List<Candidate> {
   })
 }
 
-// The second half of rule 6 in NOTES.md. Each scan also still has the label that it was published
-// with.
-pub spec fn State.bears_out(self, publication: Publication) -> Bool {
+// Whether a publication has just its edition's sides, filled by stored scans of them from that
+// edition's copies, as rule 6 in NOTES.md asks. Each scan also still has the label that it was
+// published with.
+pub spec fn State.publication_fits(self, publication: Publication) -> Bool {
   Publication { edition_id, reading, .. } = publication
   @editions.row(edition_id) is some(edition)
     and reading.entries.map(entry => entry.place) == edition.numbering.places()
     and (if reading.main_copy_id is some(id) { @copies.row(id)?.edition_id == some(edition_id) })
     and every entry in reading.entries {
-      if entry.source.scan() is some(scan) { @offers(edition_id, scan) and scan.shows(entry.place) }
+      if entry.source.scan() is some(scan) {
+        @stores_edition_scan(edition_id, scan) and scan.shows(entry.place)
+      }
     }
 }
 
 spec fn State.is_valid(self) -> Bool {
   every id: Text {
-    if @publications.row(id) is some(publication) { @bears_out(publication) }
+    if @publications.row(id) is some(publication) { @publication_fits(publication) }
   }
 }
 
 pub proof fn new_state_is_valid() { claim State {}.is_valid() }
 
-// Whether a publication has just its edition's sides, filled by stored scans of them from that
-// edition's copies.
-fn State.supports(self, publication: Publication) -> Bool {
-  claim result == @bears_out(publication)
+// Works out `publication_fits` as the server runs, which a spec function can't. The two are written
+// apart, so that one slip can't change both.
+fn State.verify_publication_fits(self, publication: Publication) -> Bool {
+  claim result == @publication_fits(publication)
 
   Publication { edition_id, reading, .. } = publication
   edition = @editions.get(edition_id) else return false
@@ -369,7 +375,7 @@ pub State is saved_state.Stored {
     proved require kept_publications_are_fixed
 
     new_ones_fit = publications.all_changes(before.publications, (_, _, later) => {
-      later is not some(publication) or after.supports(publication)
+      later is not some(publication) or after.verify_publication_fits(publication)
     })
 
     kept_new_ones_fit =
