@@ -59,7 +59,7 @@ pub fn main() {
     logged_params: ["id", "scan_id"],
   }
 
-  // One copy's scans can take many gigabytes. What limits them is their number, in `State.rules`.
+  // One copy's scans can take many gigabytes. What limits them is the rule on their number.
   // The library's own count won't do, since a file stays with its first owner when its scan moves.
   files = attachments.Options {
     max_bytes_per_owner: system.no_limit,
