@@ -41,9 +41,7 @@ fn create(caller: Librarian, request: Request, fields: CopyFields) -> Response {
   database.write(request, caller, (state, tx) => {
     access.check_role(tx, :librarian)
     id = tx.new_id()
-    printing = checked(state, fields)
-    check_is_named(printing)
-    check_name_is_free(state, id, printing)
+    printing = checked(state, id, fields, stored: none)
     state.copies.insert(id, printing)
     Created(view(id, printing)).respond()
   })
@@ -57,16 +55,9 @@ fn correct(
 ) -> Response {
   database.write(request, caller, (state, tx) => {
     access.check_role(tx, :librarian)
-    Printing { edition_id, name } = error.found(state.copies.get(id))
-    printing = checked(state, patch.applied_to(CopyFields { edition_id, name }))
-
-    // A stored name may be from when any was accepted, so it's judged only if something changes.
-    if printing != Printing { edition_id, name } {
-      check_is_named(printing)
-      if printing.edition_id != edition_id { holds.check_copy_is_free(state, id) }
-      check_name_is_free(state, id, printing)
-    }
-
+    stored = error.found(state.copies.get(id))
+    fields = patch.applied_to(CopyFields { edition_id: stored.edition_id, name: stored.name })
+    printing = checked(state, id, fields, stored)
     state.copies.put(id, printing)
     http.json_of(200, view(id, printing))
   })
@@ -86,19 +77,27 @@ fn delete(caller: Librarian, request: Request, id: Str) -> Response {
   })
 }
 
-fn checked(state: State, fields: CopyFields) -> Printing {
+// The whole check of a copy, whether it's new or corrects the one that's `stored`. The order of the
+// refusals matters to callers. A request that's invalid anyway gets its 400 first. A publication
+// comes before a taken name, since no other name would get the move past it.
+fn checked(state: State, id: Str, fields: CopyFields, stored: Printing?) -> Printing {
   _ = error.check_field("edition_id", state.editions.get(fields.edition_id), "isn't an edition")
-  Printing { edition_id: fields.edition_id, name: fields.name }
-}
+  printing = Printing { edition_id: fields.edition_id, name: fields.name }
 
-fn check_is_named(printing: Printing) {
+  // A stored name may be from when any was accepted, so it's judged only if something changes.
+  if stored == some(printing) { return printing }
+
   if not printing.is_named() {
     fail error.with_field(error.bad_request("must have a letter or a digit"), "name")
   }
-}
 
-fn check_name_is_free(state: State, id: Str, printing: Printing) {
+  if stored is some(was) and was.edition_id != printing.edition_id {
+    holds.check_copy_is_free(state, id)
+  }
+
   if state.has_namesake(id, printing) {
     fail error.conflict("another copy of this edition has that name", code: "name_taken")
   }
+
+  printing
 }

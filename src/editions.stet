@@ -52,33 +52,30 @@ fn show(_: Anyone, request: Request, id: Str) -> EditionView {
 fn create(caller: Librarian, request: Request, fields: EditionFields) -> Response {
   database.write(request, caller, (state, tx) => {
     access.check_role(tx, :librarian)
-    check_irregular_leaves(fields.numbering.irregular_leaves)
-    edition = checked(fields)
+    edition = checked(fields, carried_over: [])
     id = tx.new_id()
     state.editions.insert(id, edition)
     Created(view(id, edition)).respond()
   })
 }
 
+// `body` is the patch as it was sent, since a Patch doesn't show which fields it has.
 fn correct(
   caller: Librarian,
   request: Request,
   id: Str,
+  body: http.Later<json.Doc>,
   patch: http.Patch<EditionFields>,
 ) -> Response {
   database.write(request, caller, (state, tx) => {
     access.check_role(tx, :librarian)
     Edition { title, blocks, numbering } = error.found(state.editions.get(id))
-    stored = EditionFields { title, blocks, numbering }
-    fields = patch.applied_to(stored)
+    fields = patch.applied_to(EditionFields { title, blocks, numbering })
+    sends_list = body.read().at("numbering").at("irregular_leaves").has_value()
+    edition =
+      checked(fields, carried_over: if sends_list { [] } else { numbering.irregular_leaves })
 
-    // A stored list may be from when plain numbers were accepted. It passes only if it's left out.
-    irregular = fields.numbering.irregular_leaves
-    if irregular != numbering.irregular_leaves or sends_irregular_leaves(patch, stored) {
-      check_irregular_leaves(irregular)
-    }
-
-    edition = checked(fields)
+    // This comes second, so that nobody withdraws a publication for a change that's invalid anyway.
     if edition.numbering.leaves() != numbering.leaves() { holds.check_edition_is_free(state, id) }
     state.editions.put(id, edition)
     http.json_of(200, view(id, edition))
@@ -104,10 +101,24 @@ fn view(id: Str, edition: Edition) -> EditionView {
   EditionView { id, title, blocks, numbering, leaves: numbering.leaves() }
 }
 
-// A patch shows what it has only by being applied.
-fn sends_irregular_leaves(patch: http.Patch<EditionFields>, take stored: EditionFields) -> Bool {
-  stored.numbering.irregular_leaves = []
-  not patch.applied_to(stored).numbering.irregular_leaves.is_empty()
+// The whole check of an edition, whether it's new or corrected. `carried_over` is the stored list
+// of irregular leaves, if the request left that out. It may be from when plain numbers were
+// accepted, so it's the one list that may have them. A plain number is refused before any other
+// fault.
+fn checked(fields: EditionFields, carried_over: [Leaf]) -> Edition {
+  claim succeeds
+    == (fields.numbering.is_sound()
+      and (fields.numbering.irregular_leaves == carried_over
+        or every leaf in fields.numbering.irregular_leaves { leaf is not :plain(_) }))
+  claim if succeeds { result.numbering == fields.numbering }
+
+  EditionFields { title, blocks, numbering } = fields
+  if numbering.irregular_leaves != carried_over {
+    check_irregular_leaves(numbering.irregular_leaves)
+  }
+
+  if numbering.problem() is some(problem) { fail refusal(problem) }
+  Edition { title, blocks, numbering }
 }
 
 // A plain number would add no leaf, since that number has one already.
@@ -121,14 +132,6 @@ fn check_irregular_leaves(leaves: [Leaf]) {
       code: "bad_numbering",
     )
   }
-}
-
-fn checked(fields: EditionFields) -> Edition {
-  claim succeeds == fields.numbering.is_sound()
-  claim if succeeds { result.numbering == fields.numbering }
-
-  if fields.numbering.problem() is some(problem) { fail refusal(problem) }
-  Edition { title: fields.title, blocks: fields.blocks, numbering: fields.numbering }
 }
 
 fn refusal(problem: Problem) -> error.Error {
