@@ -1,4 +1,4 @@
-// The list of sides that volunteers still have to photograph.
+// The list of sides that volunteers still have to photograph, and of scans that need another look.
 import error
 import json { Json }
 import server/http { Anyone, Request }
@@ -63,19 +63,22 @@ fn rescan_list(state: State, id: Str) -> RescanList {
     }
   }
 
-  claim if succeeds { scans.are_the_unplaced(result.unplaced_scans, state, id) }
-  claim if succeeds { scans.are_the_clashing(result.clashing_scans, state, id) }
+  claim if succeeds { are_the_unplaced(result.unplaced_scans, state, id) }
+  claim if succeeds { are_the_clashing(result.clashing_scans, state, id) }
 
   printing = error.found(state.copies.get(id))
   places = state.edition_of(printing).numbering.places()
   found = state.candidates(printing.edition_id)
   prove every place in places { is_wanted(id, place, found) == lacks(state, id, place) }
+  views = scans.views_of(state, id)
   RescanList {
     rescans: rescans_for(id, places, found),
-    unplaced_scans: scans.unplaced(state, id),
-    clashing_scans: scans.clashing(state, id),
+    unplaced_scans: unplaced(views),
+    clashing_scans: clashing(views, state, id),
   }
 }
+
+// ## The sides to photograph
 
 // Whether the copy has no legible scan of this side.
 spec fn is_wanted(copy_id: Str, place: Place, found: [Candidate]) -> Bool {
@@ -119,3 +122,60 @@ fn rescan(copy_id: Str, place: Place, found: [Candidate]) -> Rescan? {
     is_urgent: found.all(scan => scan.legibility is :illegible),
   }
 }
+
+// ## The scans that need another look
+
+// Whether these are just the copy's scans that no reading has a side for, each as it's stored.
+spec fn are_the_unplaced(views: [ScanView], state: State, copy_id: Str) -> Bool {
+  scans.are_as_stored(views, state, copy_id)
+    and if state.numbering_at(copy_id) is some(numbering) and numbering.is_sound() {
+      every id: Text {
+        (any listed in views { listed.id == id })
+          == (state.scans.row((copy_id, id)) is some(scan) and not numbering.expects(scan.place))
+      }
+    }
+}
+
+// Whether these are just the copy's scans that clash with another of its own, each as it's stored.
+spec fn are_the_clashing(views: [ScanView], state: State, copy_id: Str) -> Bool {
+  scans.are_as_stored(views, state, copy_id)
+    and if state.numbering_at(copy_id) is some(numbering) {
+      every id: Text {
+        (any listed in views { listed.id == id })
+          == (state.scans.row((copy_id, id)) is some(scan) and any other_id: Text {
+            state.scans.row((copy_id, other_id)) is some(other)
+              and numbering.clash(scan.place, other.place)
+          })
+      }
+    }
+}
+
+// This and `clashing` choose among `views`, which are all of the copy's scans, and keep their
+// order.
+fn unplaced(views: [ScanView]) -> List<ScanView> { views.filter(scan => not scan.is_placed) }
+
+fn clashing(views: [ScanView], state: State, copy_id: Str) -> List<ScanView> {
+  proved require scans.are_as_stored(views, state, copy_id)
+  proved require scans.are_complete(views, state, copy_id)
+  claim succeeds == (state.copies.row(copy_id) is not none)
+  claim if succeeds { are_the_clashing(result, state, copy_id) }
+
+  numbering = scans.numbering_of(state, copy_id)
+  labels = labels_in(views)
+  prove every label: Place {
+    labels.has(label) == any id: Text { state.scans.row((copy_id, id))?.place == some(label) }
+  }
+
+  found = numbering.clashing(labels)
+  views.filter(scan => found.has(label_of(scan)))
+}
+
+fn labels_in(views: [ScanView]) -> Set<Place> {
+  claim every label: Place {
+    result.has(label) == any scan in views { label_of(scan) == label }
+  }
+
+  Set.of(views.map(scan => label_of(scan)))
+}
+
+fn label_of(scan: ScanView) -> Place { Place { leaf: scan.leaf, side: scan.side } }

@@ -42,7 +42,7 @@ data ScanList is Json { scans: List<ScanView> }
 pub fn image_url(copy_id: Str, scan_id: Str) -> Text { "/copies/{copy_id}/scans/{scan_id}/image" }
 
 // Fails with 404 if there's no such copy.
-fn numbering_of(state: State, copy_id: Str) -> Numbering {
+pub fn numbering_of(state: State, copy_id: Str) -> Numbering {
   state.edition_of(error.found(state.copies.get(copy_id))).numbering
 }
 
@@ -67,84 +67,34 @@ fn view(copy_id: Str, id: Str, scan: Scan, numbering: Numbering) -> ScanView {
   }
 }
 
-// Returns a copy's scans, oldest first.
-pub fn views_of(state: State, copy_id: Str) -> List<ScanView> {
-  claim succeeds == (state.copies.row(copy_id) is not none)
-  claim if succeeds and state.numbering_at(copy_id) is some(numbering) {
-    every listed in result {
+// Whether each of these is one of the copy's scans, and is described as it's stored.
+pub spec fn are_as_stored(views: [ScanView], state: State, copy_id: Str) -> Bool {
+  if state.numbering_at(copy_id) is some(numbering) {
+    every listed in views {
       state.scans.row((copy_id, listed.id)) is some(scan)
         and listed.describes(copy_id, scan, numbering)
     }
   }
+}
 
-  claim if succeeds {
-    every id: Text {
-      if state.scans.row((copy_id, id)) is not none {
-        any listed in result { listed.id == id }
-      }
+// Whether these leave out none of the copy's scans.
+pub spec fn are_complete(views: [ScanView], state: State, copy_id: Str) -> Bool {
+  every id: Text {
+    if state.scans.row((copy_id, id)) is not none {
+      any listed in views { listed.id == id }
     }
   }
+}
+
+// Returns a copy's scans, oldest first.
+pub fn views_of(state: State, copy_id: Str) -> List<ScanView> {
+  claim succeeds == (state.copies.row(copy_id) is not none)
+  claim if succeeds { are_as_stored(result, state, copy_id) }
+  claim if succeeds { are_complete(result, state, copy_id) }
 
   numbering = numbering_of(state, copy_id)
   rows = state.scans.all().under(copy_id).to_list()
   rows.map((((_, id), scan)) => view(copy_id, id, scan, numbering))
-}
-
-// Whether these are just the copy's scans that no reading has a side for, each as it's stored.
-pub spec fn are_the_unplaced(views: [ScanView], state: State, copy_id: Str) -> Bool {
-  if state.numbering_at(copy_id) is some(numbering) and numbering.is_sound() {
-    (every id: Text {
-      (any listed in views { listed.id == id })
-        == (state.scans.row((copy_id, id)) is some(scan) and not numbering.expects(scan.place))
-    })
-      and every listed in views {
-        state.scans.row((copy_id, listed.id)) is some(scan)
-          and listed.describes(copy_id, scan, numbering)
-      }
-  }
-}
-
-pub fn unplaced(state: State, copy_id: Str) -> List<ScanView> {
-  claim succeeds == (state.copies.row(copy_id) is not none)
-  claim if succeeds { are_the_unplaced(result, state, copy_id) }
-
-  views_of(state, copy_id).filter(scan => not scan.is_placed)
-}
-
-// Whether these are just the copy's scans that clash with another of its own, each as it's stored.
-pub spec fn are_the_clashing(views: [ScanView], state: State, copy_id: Str) -> Bool {
-  if state.numbering_at(copy_id) is some(numbering) {
-    (every id: Text {
-      (any listed in views { listed.id == id })
-        == (state.scans.row((copy_id, id)) is some(scan) and any other_id: Text {
-          state.scans.row((copy_id, other_id)) is some(other)
-            and numbering.clash(scan.place, other.place)
-        })
-    })
-      and every listed in views {
-        state.scans.row((copy_id, listed.id)) is some(scan)
-          and listed.describes(copy_id, scan, numbering)
-      }
-  }
-}
-
-pub fn clashing(state: State, copy_id: Str) -> List<ScanView> {
-  claim succeeds == (state.copies.row(copy_id) is not none)
-  claim if succeeds { are_the_clashing(result, state, copy_id) }
-
-  numbering = numbering_of(state, copy_id)
-  labels = numbering.clashing(labels_in(state, copy_id))
-  views_of(state, copy_id).filter(scan => labels.has(Place { leaf: scan.leaf, side: scan.side }))
-}
-
-fn labels_in(state: State, copy_id: Str) -> Set<Place> {
-  claim every label: Place {
-    result.has(label) == any id: Text { state.scans.row((copy_id, id))?.place == some(label) }
-  }
-
-  rows = state.scans.all().under(copy_id).to_list()
-  prove every (key, scan) in rows { state.scans.row((copy_id, key.1)) == some(scan) }
-  Set.of(rows.map(((_, scan)) => scan.place))
 }
 
 fn list(_: Anyone, request: Request, id: Str) -> ScanList {
