@@ -20,48 +20,51 @@
 Rules 4 and 5 are about the moment that a reading is assembled. A publication keeps that moment's choices, and `improvable` counts the sides where rule 4 would now choose better.
 
 ## Other rules
-- There are two live readings. A copy's keeps every legible side of that copy, and switches as seldom as that allows. An edition's favors no copy, and switches as seldom as possible outright.
-- An illegible scan, marked as such, is better than a gap.
-- A leaf that's lost, or too damaged for any photograph, stays on its copy's rescan list.
+
+### Editions
 - Numbering belongs to the blocks, so all of an edition's copies share it. Every leaf has two sides, so a blank side is scanned like any other.
-- `"12-14"` bears 13 too.
-- An older edition may have a plain `"12"` among its irregular leaves, where it adds no leaf. It stays until a `PATCH` sends that list, which gets 400 if it repeats the plain number.
-- A scan of a leaf that bears several numbers may be labeled with any one of them.
-- A scan whose label matches no leaf is kept, with `is_placed` false. It's in no reading, and is listed under its copy's `unplaced_scans` until the label or the numbering is corrected.
-- Of one copy's equally legible scans of a side, the newest is used. A newer illegible scan never displaces a legible one. A scan's age is that of its upload, even after a move.
-- A switch is a side from another copy than the scan before it. A gap neither makes nor hides one.
-- Legibility comes before switches. Where every scan of a side is illegible, a copy's reading uses its own if it has one.
-- The main copy of an edition's reading is the one that supplies the most sides, or on a tie the one that comes first.
-- A librarian can move a copy to another edition, unless a publication relies on it, and its scans go with it.
-- A copy's name is stored as it was sent, with any spaces at its ends. A symbol such as "½" or "Ⅳ" isn't a letter or a digit, and nor is an invisible filler such as U+3164.
-- A move to an edition where the copy's name is taken gets the publication's 409, if one is in the way too. An older copy whose name is blank has to be renamed before it's moved, or in the same request.
+- `"12-14"` bears 13 too. `"0.1"` comes before leaf 1, and an edition that skips all of its numbers may have no leaves.
 - A `PATCH` replaces a list whole, so it has to repeat the irregular leaves that are already recorded.
-- A copy can be deleted only once it has no scans, and an edition only once it has no copies. If a publication is in the way too, the 409 is about the publication.
-- Where several publications are in the way of a change, its 409 gives the oldest one's id. A change that's invalid anyway gets its 400 first.
-- Any change to the label of a published scan is refused, even from `"12"` to `"12-13"` for the same leaf.
-- A published scan can't be moved, even within its edition, since that would break rule 6. It gets the publication's 409, even if the other copy is full too. Any other scan may be moved into or out of a published copy.
+- An older edition may have a plain `"12"` among its irregular leaves, where it adds no leaf. It stays until a `PATCH` sends that list, which gets 400 if it repeats the plain number.
+- A numbering that has a plain irregular leaf and another fault is refused for the plain leaf.
+- An edition can be deleted only once it has no copies.
+
+### Copies
+- A copy's name is stored as it was sent, with any spaces at its ends. A symbol such as "½" or "Ⅳ" isn't a letter or a digit, and nor is an invisible filler such as U+3164.
+- A copy is refused first for an unknown edition, then for a blank name, then for a publication that's in the way of its move, then for a taken name, and last for a full edition.
+- An older copy whose name is blank has to be renamed before it's moved, or in the same request.
+- A copy can be deleted only once it has no scans.
+
+### Scans
+- A scan of a leaf that bears several numbers may be labeled with any one of them.
 - A moved scan's old address gets 404 for every request, including a repeat of the move, unless that has the same `idempotency-key`.
-- A published edition's title and blocks can still be corrected, and its pages show the new ones. Its numbering can be reworded, so long as the leaves stay the same.
+- A volunteer can tell whether a scan is their own, since they may change only those.
+- An upload that's still being sent isn't saved if its account's password changes, or if its volunteer is dismissed. After a dismissal it gets 403, or 504 if it goes on for more than about 30 seconds.
+- When the server is stopped, an upload has about 8 seconds to finish. Otherwise it gets 504, and has to be sent again.
+- A link's `file_name` gets 400 unless it has the picture's own extension, and only small letters, digits, `.`, `-` and `_`. The rest of it isn't checked, so it's only as trustworthy as whoever gave out the link, who could have taken out a substitute's mark.
+- A leaf that's lost, or too damaged for any photograph, stays on its copy's rescan list.
+
+### Readings
+- Legibility comes before switches. Where every scan of a side is illegible, a copy's reading uses its own if it has one.
+- Of one copy's equally legible scans of a side, the newest is used.
+- A switch is a side from another copy than the scan before it. A gap neither makes nor hides one.
+- The main copy of an edition's reading is the one that supplies the most sides, or on a tie the one that comes first.
+- A page's pictures are the reading's own downloads, at full size, and a browser doesn't keep them between visits. One that has scripts turned off fetches them all at once.
+
+### Publications
+- A change that's invalid anyway gets its 400 first. Otherwise a publication's 409 comes before any other, such as for a full copy or for deleting one that has scans. Where several publications are in the way, it gives the oldest one's id.
+- Any change to the label or the copy of a published scan is refused, even from `"12"` to `"12-13"` for the same leaf, or to another copy of the same edition. Any other scan may be moved into or out of a published copy.
+- A published edition's title and blocks can be corrected, and its pages show the new ones. Its numbering can be reworded, so long as the leaves stay the same.
 - In `POST /publications`, a `copy_id` or an `edition_id` that's null counts as left out. In a `PATCH`, it gets 400.
 - Two publications may have the same title, and a title can't be changed.
 - If the first reply to `POST /publications` was over 1 MiB, its repeat gets 409 `already_done`, and the id is in the edition's list.
-- A key that was used under a release that kept keys for one day still lasts only that day.
-- A page's pictures are the reading's own downloads, at full size, and a browser doesn't keep them between visits. One that has scripts turned off fetches them all at once.
-- On a page, a leaf that bears several numbers goes by its whole label, as in `#leaf-12-13-front`.
 - Any librarian can withdraw any publication, and it outlasts the dismissal of whoever published it.
+
+### Accounts and roles
 - A librarian can change the role only of someone whom they outrank. A head librarian outranks other librarians, but not another head.
 - A librarian who isn't a head gets 403 for appointing a librarian, even if no account has that name. Dismissing someone doesn't dismiss those whom they appointed.
-- Data that already has two heads keeps both until a start with a new name, which makes each of them a reader.
-- A start with a new name demotes only those who are heads at that moment. An earlier head who has been appointed again keeps that role, and so does one whom an older release left as a librarian.
+- A start with a new name demotes just those who are heads at that moment, of whom older data may have two. An earlier head who now has another role keeps it.
+- If a start's new head librarian can't be added, as when `LIBRARIAN_PASSWORD` is too short, a server that has accounts logs a warning and keeps serving.
 - Names that differ only in case are the same account's, at a start too. The list of roles has each as it was typed at sign-up, so "Zoe" comes before "ann".
 - A wrong `old_password` gets 403, and a `new_password` that signing up would refuse gets 400.
 - A new password may be the same as the old one. Every earlier token ends, but that password still works, so it's no cure for a leak.
-- If a start's new head librarian can't be added, as when `LIBRARIAN_PASSWORD` is too short, a server that has accounts logs a warning and keeps serving. No role changes.
-- An upload that's still being sent when its account's password changes isn't saved.
-- A volunteer can tell whether a scan is their own, since they may change only those.
-- An upload isn't saved if its volunteer is dismissed while it's being sent. It gets 403, or 504 if it goes on for more than about 30 seconds.
-- When the server is stopped, an upload has about 8 seconds to finish. Otherwise it gets 504, and has to be sent again.
-- An account's name proves nothing, even if it's an email address, so a librarian should ask a volunteer which name they signed up with.
-- A link's `file_name` gets 400 unless it has the picture's own extension, and only small letters, digits, `.`, `-` and `_`. The rest of it isn't checked, so it's only as trustworthy as whoever gave out the link.
-- A picture is stored and sent as it was uploaded, with any location that the camera recorded. Only its first bytes are checked, and TIFF isn't accepted.
-- Limits: leaf numbers up to 2,000, 500 irregular leaves, 30 copies and 20 publications in an edition, 10,000 scans in a copy, 100 MB in a scan, and 500 characters in a title or the name of a copy or its blocks. An account's name has at most 64 bytes, which is 21 Tibetan characters.
